@@ -1,0 +1,19 @@
+# Notes
+
+## Open questions about the spec
+- **Which job is the "most demanding"?** Here it's the one that adds the most load at once, and then the one that runs for the larger share of its period. On random sets of jobs, that gave slightly lower peaks than going by average load.
+- **How does an existing job come back after a restart?** The caller gives it a `:fixed` offset. Such jobs go in ahead of even the most demanding ones, since a job that went before them couldn't steer clear of them.
+- **How long a cycle is "too long"?** More than 10,000,000 ticks, unless the caller chooses another limit.
+- **May a run last longer than its period?** Yes. Its runs then overlap and their loads add up. No run is taken to be skipped or queued.
+
+## Rules that must always hold
+1. Adding a job never moves a job that I already have.
+2. My job only gets an offset that I permitted.
+3. No other permitted offset would have given a lower peak, with the jobs that were placed before mine.
+4. The peak is exact: the load reaches it and never goes over it, and the jobs that are named add up to it.
+5. A cycle that's over my limit is refused, and a refusal changes nothing.
+6. Two jobs are said to collide unavoidably just when no permitted offsets keep them apart.
+
+## Other rules
+- A job has always been repeating, so a run that crosses the end of the cycle also counts at tick 0.
+- Names are compared byte for byte, and may be empty.

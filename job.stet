@@ -1,0 +1,106 @@
+// What a repeating job is, and how much load it makes at each tick.
+
+pub type Ticks = Int where it >= 1
+pub type Load = Int where it >= 0
+
+// The offsets that a job may be given. Each is from 0 up to, but not including, its period.
+pub type Offsets =
+  | anywhere
+  // From the first to the last, including both. If the first is the larger, the range goes round
+  // the end of the period, as the hours from 22 to 2 do.
+  | between(Int, Int)
+  | one_of(List<Int>)
+  // The job already has this place.
+  | fixed(Int)
+
+// A job with offset `o` starts a run at every tick `o + n * period`. Each run makes `load` for
+// `duration` ticks.
+pub type Job {
+  pub readonly name: Text,
+  pub readonly period: Ticks,
+  pub readonly duration: Ticks,
+  pub readonly load: Load,
+  pub readonly offsets: Offsets,
+}
+
+pub data InvalidJob { name: Text, flaw: Flaw }
+
+pub type Flaw =
+  | period_not_positive
+  | duration_not_positive
+  | negative_load
+  | load_too_large
+  | no_offsets
+  | offset_outside_period(Int)
+
+InvalidJob is Shown {
+  fn text(self) -> Text {
+    problem = match @flaw {
+      :period_not_positive => "its period must be at least one tick"
+      :duration_not_positive => "its duration must be at least one tick"
+      :negative_load => "its load can't be negative"
+      :load_too_large => "the load of its overlapping runs doesn't fit in an Int"
+      :no_offsets => "it has no permitted offset"
+      :offset_outside_period(offset) => "offset {offset} is outside its period"
+    }
+
+    "job \"{@name}\" is invalid: {problem}"
+  }
+}
+
+pub fn Job.new(
+  name: Str,
+  period: Int,
+  duration: Int,
+  load: Int = 1,
+  take offsets: Offsets = :anywhere,
+) -> Job fails InvalidJob {
+  if find_flaw(period, duration, load, offsets) is some(flaw) { fail InvalidJob { name, flaw } }
+  Job { name, period, duration, load, offsets }
+}
+
+fn find_flaw(period: Int, duration: Int, load: Int, offsets: Offsets) -> Flaw? {
+  if period < 1 { return :period_not_positive }
+  if duration < 1 { return :duration_not_positive }
+  if load < 0 { return :negative_load }
+  if load.checked_mul(duration.ceil_div(period)) is none { return :load_too_large }
+
+  match offsets {
+    :anywhere => none
+    :between(first, last) => find_offset_flaw([first, last], period)
+    :one_of(listed) => find_offset_flaw(listed, period)
+    :fixed(offset) => find_offset_flaw([offset], period)
+  }
+}
+
+fn find_offset_flaw(offsets: [Int], period: Int) -> Flaw? {
+  if offsets.is_empty() { return :no_offsets }
+  :offset_outside_period(try offsets.first_where(offset => not (0 <= offset < period)))
+}
+
+pub fn Job.permits(self, offset: Int) -> Bool {
+  0 <= offset < @period and match @offsets {
+    :anywhere => true
+    :between(first, last) if first <= last => first <= offset <= last
+    :between(first, last) => first <= offset or offset <= last
+    :one_of(listed) => listed.has(offset)
+    :fixed(only) => offset == only
+  }
+}
+
+// A job's load is a steady part, with a burst of `load` on top for the first few ticks of each
+// run. The steady part is 0 unless a run lasts a whole period or more.
+internal fn Job.steady_load(self) -> Load { @load * (@duration / @period) }
+
+internal fn Job.burst_length(self) -> Int { @duration % @period }
+
+// The most load that this job makes at once.
+internal fn Job.height(self) -> Load { @load * @duration.ceil_div(@period) }
+
+// The load that this job makes at a tick, if it has this offset.
+internal fn Job.load_at(self, offset: Int, tick: Int) -> Load {
+  require 0 <= offset < @period
+
+  since_start = (tick.floor_mod(@period) - offset).floor_mod(@period)
+  @steady_load() + if since_start < @burst_length() { @load } else { 0 }
+}

@@ -88,6 +88,14 @@ pub fn Job.permits(self, offset: Int) -> Bool {
   }
 }
 
+// Says whether each offset in the period is permitted, without searching a list once for each.
+internal fn Job.permitted_table(self) -> List<Bool> {
+  :one_of(listed) = @offsets else return List.filled_by(@period, offset => @permits(offset))
+  var is_permitted = List.filled(@period, false)
+  for offset in listed { is_permitted[offset] = true }
+  is_permitted
+}
+
 // A job's load is a steady part, with a burst of `load` on top for the first few ticks of each
 // run. The steady part is 0 unless a run lasts a whole period or more.
 internal fn Job.steady_load(self) -> Load { @load * (@duration / @period) }

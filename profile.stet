@@ -1,0 +1,99 @@
+// The combined load at each tick of a cycle, and the search for where a job fits into it best.
+
+import ./job { Job }
+import ./windows
+
+internal type Profile { loads: List<Int> } where loads.size >= 1
+
+// Makes a profile with no load, and a cycle of one tick.
+internal fn Profile.new() -> Profile { Profile { loads: [0] } }
+
+internal fn Profile.cycle(self) -> Int { @loads.size }
+
+internal fn Profile.load_at(self, tick: Int) -> Int { @loads[tick.floor_mod(@cycle())] }
+
+// Returns the first tick with the highest load.
+internal fn Profile.peak_tick(self) -> Int {
+  var peak = 0
+  for tick, load in @loads {
+    if load > @loads[peak] { peak = tick }
+  }
+
+  peak
+}
+
+// Describes the same loads over a longer cycle.
+internal fn Profile.stretch_to(edit self, cycle: Int) {
+  require cycle >= 1, cycle % @cycle() == 0
+
+  if cycle > @cycle() { @loads = @loads.repeat(cycle / @cycle()) }
+}
+
+internal fn Profile.add(edit self, job: Job, offset: Int) {
+  require @cycle() % job.period == 0, 0 <= offset < job.period
+
+  steady_load = job.steady_load()
+  burst_length = job.burst_length()
+  var since_start = (-offset).floor_mod(job.period)
+  for tick in 0..@loads.size {
+    @loads[tick] += steady_load + if since_start < burst_length { job.load } else { 0 }
+    since_start = next_phase(since_start, job.period)
+  }
+}
+
+// Returns the permitted offset at which the job's bursts meet the lowest load. That gives the
+// lowest peak, and still spreads the jobs out when the peak is somewhere else. A tie goes to the
+// offset whose bursts meet the least load in total, and then to the earliest.
+internal fn Profile.best_offset(self, job: Job) -> Int {
+  require @cycle() % job.period == 0
+
+  if job.offsets is :fixed(offset) { return offset }
+  is_permitted = job.permitted_table()
+  first = is_permitted.find(true) else panic("a job has a permitted offset")
+
+  // Without a burst, the job makes the same load at every offset.
+  width = job.burst_length()
+  if width == 0 { return first }
+
+  highs = windows.highs(@highs_by_phase(job.period), width)
+  totals = windows.totals(@totals_by_phase(job.period), width)
+  var best = first
+  for offset in first + 1..job.period {
+    if is_permitted[offset] and (highs[offset], totals[offset]) < (highs[best], totals[best]) {
+      best = offset
+    }
+  }
+
+  best
+}
+
+// A tick's phase is its place in a period. A job treats all the ticks of one phase alike, so the
+// search only needs the highest load and the total load of each phase.
+fn Profile.highs_by_phase(self, period: Int) -> List<Int> {
+  require 1 <= period <= @cycle()
+
+  var highs = copy @loads[..period], phase = 0
+  for load in @loads {
+    highs[phase] = max(highs[phase], load)
+    phase = next_phase(phase, period)
+  }
+
+  highs
+}
+
+fn Profile.totals_by_phase(self, period: Int) -> List<i128> {
+  require 1 <= period <= @cycle()
+
+  var totals = List.filled(period, i128(0)), phase = 0
+  for load in @loads {
+    totals[phase] += load
+    phase = next_phase(phase, period)
+  }
+
+  totals
+}
+
+// This saves a division at every tick.
+fn next_phase(phase: Int, period: Int) -> Int {
+  if phase + 1 == period { 0 } else { phase + 1 }
+}

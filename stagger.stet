@@ -3,13 +3,102 @@
 
 pub module
 
-import ./job
+import ./job as jobs
+import ./profile { Profile }
 
-pub type Load = job.Load
+pub type Job = jobs.Job
+pub type Ticks = jobs.Ticks
+pub type Load = jobs.Load
+pub type Offsets = jobs.Offsets
+pub type InvalidJob = jobs.InvalidJob
+pub type Flaw = jobs.Flaw
 
-pub type Ticks = job.Ticks
+// A schedule keeps 8 bytes for each tick of its cycle, so these are 80 MB and 8 GB.
+pub const default_max_cycle = 10_000_000
+pub type CycleLimit = Int where 1 <= it <= 1_000_000_000
 
-pub type Job = job.Job
-pub type Offsets = job.Offsets
-pub type InvalidJob = job.InvalidJob
-pub type Flaw = job.Flaw
+pub data Placement { job: Job, offset: Int }
+
+// The highest combined load, the first tick from 0 that has it, and the jobs that make it up there,
+// in the order that they were placed.
+pub data Peak { load: Int, tick: Int, jobs: List<Share> }
+pub data Share { name: Text, load: Int }
+
+// Says why the job with this name couldn't be added.
+pub data Refusal { name: Text, reason: Reason }
+
+pub type Reason =
+  | duplicate_name
+  // This holds the schedule's `max_cycle`.
+  | cycle_too_long(Int)
+  | total_load_too_large
+
+Refusal is Shown {
+  fn text(self) -> Text {
+    problem = match @reason {
+      :duplicate_name => "another job has that name"
+      :cycle_too_long(limit) => "the common cycle would be longer than max_cycle, {limit} ticks"
+      :total_load_too_large => "the loads of all the jobs wouldn't fit in an Int together"
+    }
+
+    "can't add job \"{@name}\": {problem}"
+  }
+}
+
+pub type Schedule {
+  pub readonly max_cycle: CycleLimit,
+  // These are in the order that they were placed.
+  pub readonly placements: List<Placement> = [],
+  offsets_by_name: Map<Text, Int> = Map(),
+  profile: Profile = Profile.new(),
+  // The load if every job ran at once. While it fits in an Int, so does the load at every tick.
+  total_height: Load = 0,
+}
+
+pub fn Schedule.new(max_cycle: CycleLimit = default_max_cycle) -> Schedule {
+  Schedule { max_cycle }
+}
+
+// Gives the job a permitted offset that makes the lowest peak with the jobs already placed, and
+// returns it.
+pub fn Schedule.add(edit self, take job: Job) -> Int fails Refusal {
+  name = job.name
+  if @offsets_by_name.has(name) { fail Refusal { name, reason: :duplicate_name } }
+  cycle = common_cycle(@cycle(), job.period, @max_cycle)
+    else fail Refusal { name, reason: :cycle_too_long(@max_cycle) }
+  total_height = @total_height.checked_add(job.height())
+    else fail Refusal { name, reason: :total_load_too_large }
+
+  @profile.stretch_to(cycle)
+  offset = @profile.best_offset(job)
+  @profile.add(job, offset)
+  @total_height = total_height
+  @offsets_by_name[name] = offset
+  @placements.push(Placement { job, offset })
+  offset
+}
+
+// Returns the least common multiple, or none if it's over the limit.
+fn common_cycle(cycle: Ticks, period: Ticks, limit: CycleLimit) -> Int? {
+  common = try cycle.checked_mul(period / period.gcd(cycle))
+  if common <= limit { common } else { none }
+}
+
+pub fn Schedule.offset_of(self, name: Str) -> Int? { @offsets_by_name.get(name) }
+
+// The number of ticks after which all the jobs repeat together.
+pub fn Schedule.cycle(self) -> Int { @profile.cycle() }
+
+// The combined load at any tick, in this cycle or another.
+pub fn Schedule.load_at(self, tick: Int) -> Int { @profile.load_at(tick) }
+
+pub fn Schedule.peak(self) -> Peak {
+  tick = @profile.peak_tick()
+  var shares = List<Share>()
+  for placed in @placements {
+    load = placed.job.load_at(placed.offset, tick)
+    if load > 0 { shares.push(Share { name: placed.job.name, load }) }
+  }
+
+  Peak { load: @load_at(tick), tick, jobs: shares }
+}

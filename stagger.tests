@@ -1,0 +1,62 @@
+test "an empty schedule has no load" {
+  schedule = Schedule.new()
+  expect schedule.peak() == Peak { load: 0, tick: 0, jobs: [] }
+  expect schedule.cycle() == 1 and schedule.offset_of("sync") is none
+}
+
+test "hourly jobs take turns" {
+  var schedule = Schedule.new()
+  offsets = ["a", "b", "c", "d"].map(name => schedule.add(Job(name, period: 60, duration: 15)))
+  expect offsets == [0, 15, 30, 45]
+  expect schedule.peak().load == 1 and schedule.offset_of("c") == 30
+}
+
+test "the peak may come late in the cycle, and names just the jobs that make load there" {
+  var schedule = Schedule.new()
+  _ = schedule.add(Job("a", period: 4, duration: 1, load: 2, offsets: :fixed(3)))
+  _ = schedule.add(Job("b", period: 5, duration: 1, load: 3, offsets: :fixed(4)))
+  _ = schedule.add(Job("elsewhere", period: 2, duration: 1))
+  _ = schedule.add(Job("weightless", period: 1, duration: 1, load: 0))
+  shares: List<Share> = [Share { name: "a", load: 2 }, Share { name: "b", load: 3 }]
+  expect schedule.peak() == Peak { load: 5, tick: 19, jobs: shares }
+  expect schedule.cycle() == 20
+  expect schedule.load_at(each(-1, 39, 20_000_000_019)) == 5
+}
+
+test "jobs still spread out below a peak that they can't change" {
+  var schedule = Schedule.new()
+  _ = schedule.add(Job("huge", period: 10, duration: 1, load: 100))
+  offsets = ["a", "b", "c"].map(name => schedule.add(Job(name, period: 10, duration: 3)))
+  expect offsets == [1, 4, 7]
+}
+
+test "a cycle may be as long as the limit" {
+  var schedule = Schedule.new(max_cycle: 30)
+  for period in [6, 10, 15] { _ = schedule.add(Job("every {period}", period, duration: 1)) }
+  expect schedule.cycle() == 30
+}
+
+test "a refused job changes nothing" {
+  var schedule = Schedule.new(max_cycle: 29)
+  _ = schedule.add(Job("a", period: 6, duration: 1, load: Int.max_value()))
+  before = schedule
+  expect schedule.add(Job("a", 3, 1, load: 0)) fails Refusal { name: "a", reason: :duplicate_name }
+  expect schedule.add(Job("b", 12, 1)) fails Refusal { name: "b", reason: :total_load_too_large }
+  expect schedule.add(
+    Job("b", period: each(10, Int.max_value()), duration: 1, load: 0)
+  ) fails Refusal { name: "b", reason: :cycle_too_long(29) }
+  expect schedule == before
+}
+
+test "loads may add up to the largest Int" {
+  var schedule = Schedule.new()
+  _ = schedule.add(Job("a", period: 1, duration: 1, load: Int.max_value() - 1))
+  _ = schedule.add(Job("b", period: 8, duration: 7))
+  expect schedule.peak().load == Int.max_value()
+}
+
+test "a refusal's message names the job and the limit" {
+  refusal = Refusal { name: "sync", reason: :cycle_too_long(100) }
+  expect "{refusal}"
+    == `can't add job "sync": the common cycle would be longer than max_cycle, 100 ticks`
+}

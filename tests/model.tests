@@ -1,0 +1,63 @@
+import stagger { Schedule, Share }
+import ./plain { DrawnJobs, highest, horizon, idle, permitted, with_runs }
+
+test "each job gets a permitted offset with the lowest peak, and no other moves" (
+  drawn: DrawnJobs,
+) {
+  var schedule = Schedule.new(), loads = idle(), offsets = List<Int>()
+  for index, next in drawn {
+    job = next.job("{index}")
+    offset = schedule.add(job)
+    expect permitted(job).has(offset)
+
+    peaks = permitted(job).map(other => highest(with_runs(loads, job, other)))
+    loads = with_runs(loads, job, offset)
+    expect highest(loads) == peaks.min()
+
+    offsets.push(offset)
+    expect schedule.placements.map(placed => placed.offset) == offsets
+    for earlier, kept in offsets { expect schedule.offset_of("{earlier}") == kept }
+  }
+}
+
+test "the loads and the peak are those of the runs played out" (drawn: DrawnJobs) {
+  var schedule = Schedule.new(), loads = idle()
+  for index, next in drawn {
+    job = next.job("{index}")
+    loads = with_runs(loads, job, schedule.add(job))
+  }
+
+  for tick in -horizon..2 * horizon {
+    expect schedule.load_at(tick) == loads[tick.floor_mod(horizon)]
+  }
+
+  peak = schedule.peak()
+  expect peak.load == highest(loads) and peak.tick == loads.find(peak.load)
+  shares = schedule.placements.map(placed => Share {
+    name: placed.job.name,
+    load: with_runs(idle(), placed.job, placed.offset)[peak.tick],
+  })
+
+  expect peak.jobs == shares.filter(share => share.load > 0)
+}
+
+type SmallLimit = Int where 1 <= it <= horizon
+
+test "a job is refused just when no cycle within the limit suits every period" (
+  drawn: DrawnJobs,
+  limit: SmallLimit,
+) {
+  var schedule = Schedule.new(limit), cycles = List.filled_by(limit, index => index + 1)
+  for index, next in drawn {
+    job = next.job("{index}")
+    suitable = cycles.filter(cycle => cycle % job.period == 0)
+    if suitable.is_empty() {
+      expect schedule.add(job) fails stagger.Refusal { reason: :cycle_too_long(_), .. }
+    } else {
+      _ = schedule.add(job)
+      cycles = suitable
+    }
+
+    expect schedule.cycle() == cycles[0]
+  }
+}

@@ -112,3 +112,13 @@ internal fn Job.load_at(self, offset: Int, tick: Int) -> Load {
   since_start = (tick.floor_mod(@period) - offset).floor_mod(@period)
   @steady_load() + if since_start < @burst_length() { @load } else { 0 }
 }
+
+// The order in which a batch is placed. Fixed jobs are already there, so the others have to see
+// them. Then come the highest, and among those the ones that run for most of their time. Names
+// settle a tie, so that it doesn't matter how the batch was listed.
+internal fn Job.goes_before(self, other: Job) -> Bool {
+  (@is_movable(), -@height(), -i128(@duration) * other.period, @name[..])
+    < (other.is_movable(), -other.height(), -i128(other.duration) * @period, other.name[..])
+}
+
+fn Job.is_movable(self) -> Bool { @offsets is not :fixed(_) }

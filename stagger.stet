@@ -78,6 +78,18 @@ pub fn Schedule.add(edit self, take job: Job) -> Int fails Refusal {
   offset
 }
 
+// Adds the jobs that are fixed, and then the others with the most demanding first. It returns their
+// offsets in the order that they were listed. If one is refused, none is added.
+pub fn Schedule.add_all(edit self, batch: [Job]) -> List<Int> fails Refusal {
+  var order = List.filled_by(batch.size, index => index)
+  order.sort_with((a, b) => batch[a].goes_before(batch[b]))
+
+  var draft = copy self, offsets = List.filled(batch.size, 0)
+  for index in order { offsets[index] = draft.add(batch[index]) }
+  self = draft
+  offsets
+}
+
 // Returns the least common multiple, or none if it's over the limit.
 fn common_cycle(cycle: Ticks, period: Ticks, limit: CycleLimit) -> Int? {
   common = try cycle.checked_mul(period / period.gcd(cycle))

@@ -60,3 +60,40 @@ test "a refusal's message names the job and the limit" {
   expect "{refusal}"
     == `can't add job "sync": the common cycle would be longer than max_cycle, 100 ticks`
 }
+
+test "a batch goes in with the most demanding first, and its offsets come back as listed" {
+  var schedule = Schedule.new()
+  offsets = schedule.add_all([
+    Job("short", period: 20, duration: 1, load: 2),
+    Job("long", period: 20, duration: 5, load: 2),
+    Job("heavy", period: 20, duration: 2, load: 9),
+    Job("frequent", period: 10, duration: 3, load: 2),
+    Job("overlapping", period: 20, duration: 41, load: 1),
+  ])
+
+  expect schedule.placements.map(placed => placed.job.name)
+    == ["heavy", "overlapping", "frequent", "long", "short"]
+  expect offsets == [11, 6, 0, 3, 2]
+}
+
+test "a demanding job steers clear of a fixed one in the same batch" {
+  var schedule = Schedule.new()
+  heavy = Job("heavy", period: 10, duration: 2, load: 9)
+  existing = Job("existing", period: 10, duration: 3, offsets: :fixed(0))
+  expect schedule.add_all([heavy, existing]) == [3, 0]
+}
+
+test "a batch with one refused job adds nothing" {
+  var schedule = Schedule.new(max_cycle: 20)
+  _ = schedule.add(Job("first", period: 2, duration: 1))
+  before = schedule
+  fine = Job("fine", period: 4, duration: 1, load: 9)
+  expect schedule.add_all([fine, Job("odd", period: 7, duration: 1)]) fails Refusal {
+    name: "odd",
+    reason: :cycle_too_long(20),
+  }
+
+  expect schedule.add_all([fine, fine]) fails Refusal { name: "fine", reason: :duplicate_name }
+  expect schedule.add_all([]).is_empty()
+  expect schedule == before
+}

@@ -1,5 +1,5 @@
-import stagger { Schedule, Share }
-import ./plain { DrawnJobs, highest, horizon, idle, permitted, with_runs }
+import stagger { Job, Refusal, Schedule, Share }
+import ./plain { DrawnJobs, highest, horizon, idle, named, permitted, with_runs }
 
 test "each job gets a permitted offset with the lowest peak, and no other moves" (
   drawn: DrawnJobs,
@@ -52,7 +52,7 @@ test "a job is refused just when no cycle within the limit suits every period" (
     job = next.job("{index}")
     suitable = cycles.filter(cycle => cycle % job.period == 0)
     if suitable.is_empty() {
-      expect schedule.add(job) fails stagger.Refusal { reason: :cycle_too_long(_), .. }
+      expect schedule.add(job) fails Refusal { reason: :cycle_too_long(_), .. }
     } else {
       _ = schedule.add(job)
       cycles = suitable
@@ -60,4 +60,40 @@ test "a job is refused just when no cycle within the limit suits every period" (
 
     expect schedule.cycle() == cycles[0]
   }
+}
+
+test "a batch is placed in order of demand, however it's listed, and moves no earlier job" (
+  earlier: DrawnJobs,
+  later: DrawnJobs,
+) {
+  var schedule = Schedule.new()
+  _ = schedule.add_all(named(earlier, "earlier"))
+  var one_by_one = copy schedule, reversed = copy schedule
+
+  batch = named(later, "later")
+  in_order = batch.sorted_by(
+    job => (
+      job.offsets is not :fixed(_),
+      -highest(with_runs(idle(), job, 0)),
+      -job.duration * (horizon / job.period),
+      job.name[..],
+    )
+  )
+
+  for job in in_order { _ = one_by_one.add(job) }
+  offsets = schedule.add_all(batch)
+  expect schedule.placements == one_by_one.placements
+  for index, job in batch { expect one_by_one.offset_of(job.name) == offsets[index] }
+  expect reversed.add_all(batch.reversed()) == offsets.reversed()
+}
+
+test "a schedule comes back from its saved offsets" (drawn: DrawnJobs) {
+  var schedule = Schedule.new(), restored = Schedule.new()
+  _ = schedule.add_all(named(drawn, "job"))
+  _ = restored.add_all(schedule.placements.map(placed => {
+    job = placed.job
+    Job(job.name, job.period, job.duration, job.load, :fixed(placed.offset))
+  }))
+
+  for tick in 0..horizon { expect restored.load_at(tick) == schedule.load_at(tick) }
 }

@@ -25,6 +25,10 @@ pub fn Drawn.job(self, name: Str) -> Job {
   Job(name, @period, @duration, @load, offsets)
 }
 
+pub fn named(drawn: [Drawn], prefix: Str) -> List<Job> {
+  List.filled_by(drawn.size, index => drawn[index].job("{prefix} {index}"))
+}
+
 pub fn permitted(job: Job) -> List<Int> {
   match job.offsets {
     :anywhere => List.filled_by(job.period, offset => offset)

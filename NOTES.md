@@ -17,3 +17,4 @@
 ## Other rules
 - A job has always been repeating, so a run that crosses the end of the cycle also counts at tick 0.
 - Names are compared byte for byte, and may be empty.
+- A job with a load of 0 is never named in the peak, but it still runs, so it can collide.

@@ -3,6 +3,7 @@
 
 pub module
 
+import ./collisions
 import ./job as jobs
 import ./profile { Profile }
 
@@ -113,4 +114,24 @@ pub fn Schedule.peak(self) -> Peak {
   }
 
   Peak { load: @load_at(tick), tick, jobs: shares }
+}
+
+// Two jobs that will sometimes run together, whichever of their permitted offsets they get.
+// `shared_factor` is the greatest common factor of their periods. To stay apart, both of their runs
+// would have to fit side by side in that many ticks.
+pub data Collision { first: Text, second: Text, shared_factor: Int }
+
+// Returns every such pair, in the order that the jobs are listed. It doesn't examine their cycle,
+// so that may be of any length.
+pub fn unavoidable_collisions(batch: [Job]) -> List<Collision> {
+  var found = List<Collision>()
+  for index, first in batch {
+    for second in batch[index + 1..] {
+      if collisions.can_stay_apart(first, second) { continue }
+      shared_factor = collisions.shared_factor(first, second)
+      found.push(Collision { first: first.name, second: second.name, shared_factor })
+    }
+  }
+
+  found
 }

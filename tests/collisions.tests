@@ -1,0 +1,67 @@
+import stagger { Collision, Job, Offsets, unavoidable_collisions }
+import ./plain { DrawnJobs, highest, named, permitted, with_runs }
+
+// Tries every pair of offsets, over a time in which both jobs repeat.
+fn always_meet(a: Job, b: Job) -> Bool {
+  one_a = Job("a", a.period, a.duration)
+  one_b = Job("b", b.period, b.duration)
+  idle = List.filled(a.period * b.period, 0)
+  permitted(a).all(a_offset => {
+    a_runs = with_runs(idle, one_a, a_offset)
+    permitted(b).all(b_offset => {
+      b_runs = with_runs(idle, one_b, b_offset)
+      any tick in 0..idle.size { a_runs[tick] > 0 and b_runs[tick] > 0 }
+    })
+  })
+}
+
+test "each colliding pair is listed once, with its shared factor" {
+  jobs = [Job("a", 30, 5), Job("b", 20, 6), Job("c", 60, 1), Job("d", 9, 1)]
+  expect unavoidable_collisions(jobs) == [
+    Collision { first: "a", second: "b", shared_factor: 10 },
+    Collision { first: "a", second: "d", shared_factor: 3 },
+    Collision { first: "b", second: "d", shared_factor: 1 },
+  ]
+}
+
+test "the pairs that are listed are those that meet at all their offsets" (drawn: DrawnJobs) {
+  jobs = named(drawn, "job")
+  var expected = List<(Text, Text)>()
+  for i in 0..jobs.size {
+    for j in i + 1..jobs.size {
+      if always_meet(jobs[i], jobs[j]) { expected.push((jobs[i].name, jobs[j].name)) }
+    }
+  }
+
+  expect unavoidable_collisions(jobs).map(pair => (pair.first, pair.second)) == expected
+}
+
+// Every range of offsets and every list of two, with runs of one tick and of two.
+fn all_jobs(period: Int) -> List<Job> {
+  var jobs = List<Job>()
+  for duration in 1..=2 {
+    jobs.push(Job("job", period, duration))
+    for x in 0..period {
+      jobs.push(Job("job", period, duration, offsets: :fixed(x)))
+      for y in 0..period {
+        jobs.push(Job("job", period, duration, offsets: :between(x, y)))
+      }
+
+      for y in 0..x {
+        jobs.push(Job("job", period, duration, offsets: :one_of([x, y])))
+      }
+    }
+  }
+
+  jobs
+}
+
+test "every pair of small jobs is judged as their runs play out" {
+  (a_period, b_period) = each((4, 6), (6, 3), (4, 8), (8, 4), (5, 5), (6, 6))
+  b_jobs = all_jobs(b_period)
+  for a in all_jobs(a_period) {
+    for b in b_jobs {
+      expect unavoidable_collisions([a, b]).is_empty() != always_meet(a, b)
+    }
+  }
+}

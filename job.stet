@@ -22,6 +22,16 @@ pub type Job {
   pub readonly load: Load,
   pub readonly offsets: Offsets,
 }
+  claim is_within(@offsets, @period)
+
+spec fn is_within(offsets: Offsets, period: Int) -> Bool {
+  match offsets {
+    :anywhere => true
+    :between(first, last) => 0 <= first < period and 0 <= last < period
+    :one_of(listed) => listed.size > 0 and every offset in listed { 0 <= offset < period }
+    :fixed(offset) => 0 <= offset < period
+  }
+}
 
 pub data InvalidJob { name: Text, flaw: Flaw }
 
@@ -55,6 +65,14 @@ pub fn Job.new(
   load: Int = 1,
   take offsets: Offsets = :anywhere,
 ) -> Job fails InvalidJob {
+  claim if succeeds {
+    result.name == name
+      and result.period == period
+      and result.duration == duration
+      and result.load == load
+      and result.offsets == old offsets
+  }
+
   if find_flaw(period, duration, load, offsets) is some(flaw) { fail InvalidJob { name, flaw } }
   Job { name, period, duration, load, offsets }
 }
@@ -90,6 +108,9 @@ pub fn Job.permits(self, offset: Int) -> Bool {
 
 // Says whether each offset in the period is permitted, without searching a list once for each.
 internal fn Job.permitted_table(self) -> List<Bool> {
+  claim result.size == @period
+  claim every offset in 0..@period { result[offset] == @permits(offset) }
+
   :one_of(listed) = @offsets else return List.filled_by(@period, offset => @permits(offset))
   var is_permitted = List.filled(@period, false)
   for offset in listed { is_permitted[offset] = true }

@@ -46,6 +46,7 @@ internal fn Profile.add(edit self, job: Job, offset: Int) {
 // offset whose bursts meet the least load in total, and then to the earliest.
 internal fn Profile.best_offset(self, job: Job) -> Int {
   require @cycle() % job.period == 0
+  claim job.permits(result)
 
   if job.offsets is :fixed(offset) { return offset }
   is_permitted = job.permitted_table()

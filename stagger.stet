@@ -55,6 +55,14 @@ pub type Schedule {
   // The load if every job ran at once. While it fits in an Int, so does the load at every tick.
   total_height: Load = 0,
 }
+  // Every job has an offset that it permits.
+  claim every placed in @placements { placed.job.permits(placed.offset) }
+  claim @profile.cycle() <= @max_cycle
+  // No job ever moves or is dropped.
+  claim every method {
+    (old @placements).is_prefix_of(@placements)
+      and every name, offset in old @offsets_by_name { @offsets_by_name.get(name) == offset }
+  }
 
 pub fn Schedule.new(max_cycle: CycleLimit = default_max_cycle) -> Schedule {
   Schedule { max_cycle }
@@ -63,6 +71,13 @@ pub fn Schedule.new(max_cycle: CycleLimit = default_max_cycle) -> Schedule {
 // Gives the job a permitted offset that makes the lowest peak with the jobs already placed, and
 // returns it.
 pub fn Schedule.add(edit self, take job: Job) -> Int fails Refusal {
+  claim if fails { identical(self, old self) }
+  claim if succeeds {
+    @placements == old @placements + [Placement { job: old job, offset: result }]
+  }
+
+  claim if succeeds { @offset_of((old job).name) == result }
+
   name = job.name
   if @offsets_by_name.has(name) { fail Refusal { name, reason: :duplicate_name } }
   cycle = common_cycle(@cycle(), job.period, @max_cycle)
@@ -82,11 +97,29 @@ pub fn Schedule.add(edit self, take job: Job) -> Int fails Refusal {
 // Adds the jobs that are fixed, and then the others with the most demanding first. It returns their
 // offsets in the order that they were listed. If one is refused, none is added.
 pub fn Schedule.add_all(edit self, batch: [Job]) -> List<Int> fails Refusal {
+  claim if fails { identical(self, old self) }
+  claim if succeeds {
+    result.size == batch.size and @placements.size == old @placements.size + batch.size
+  }
+
+  claim if succeeds {
+    every index, job in batch { @placements.has(Placement { job, offset: result[index] }) }
+  }
+
   var order = List.filled_by(batch.size, index => index)
   order.sort_with((a, b) => batch[a].goes_before(batch[b]))
 
   var draft = copy self, offsets = List.filled(batch.size, 0)
-  for index in order { offsets[index] = draft.add(batch[index]) }
+  prove every index in 0..batch.size { order.has(index) }
+  for done, index in order {
+    invariant draft.placements.size == @placements.size + done and offsets.size == batch.size
+    invariant every placed in order[..done] {
+      draft.placements.has(Placement { job: batch[placed], offset: offsets[placed] })
+    }
+
+    offsets[index] = draft.add(batch[index])
+  }
+
   self = draft
   offsets
 }

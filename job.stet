@@ -1,5 +1,7 @@
 // What a repeating job is, and how much load it makes at each tick.
 
+import ./modular { lap_of, phase_of }
+
 pub type Ticks = Int where it >= 1
 pub type Load = Int where it >= 0
 
@@ -117,11 +119,35 @@ internal fn Job.permitted_table(self) -> List<Bool> {
   is_permitted
 }
 
+// The definition that the claims use for a job's load. The runs that are under way at a tick are
+// those that have started by then, less those that had started a whole duration earlier.
+pub spec fn Job.exact_load(self, offset: Int, tick: Int) -> Int {
+  @load * (lap_of(tick - offset, @period) - lap_of(tick - offset - @duration, @period))
+}
+
 // A job's load is a steady part, with a burst of `load` on top for the first few ticks of each
 // run. The steady part is 0 unless a run lasts a whole period or more.
 internal fn Job.steady_load(self) -> Load { @load * (@duration / @period) }
 
 internal fn Job.burst_length(self) -> Int { @duration % @period }
+
+internal spec fn Job.is_bursting(self, offset: Int, tick: Int) -> Bool {
+  phase_of(tick - offset, @period) < @duration % @period
+}
+
+internal proof fn load_is_steady_plus_burst(job: Job, offset: Int, tick: Int) {
+  claim job.exact_load(offset, tick)
+    == job.load * (job.duration / job.period)
+      + if job.is_bursting(offset, tick) { job.load } else { 0 }
+
+  spec lap = lap_of(tick - offset, job.period) - job.duration / job.period
+  spec phase = phase_of(tick - offset, job.period) - job.duration % job.period
+  if phase < 0 {
+    modular.splits_one_way(tick - offset - job.duration, job.period, lap - 1, phase + job.period)
+  } else {
+    modular.splits_one_way(tick - offset - job.duration, job.period, lap, phase)
+  }
+}
 
 // The most load that this job makes at once.
 internal fn Job.height(self) -> Load { @load * @duration.ceil_div(@period) }
@@ -129,7 +155,10 @@ internal fn Job.height(self) -> Load { @load * @duration.ceil_div(@period) }
 // The load that this job makes at a tick, if it has this offset.
 internal fn Job.load_at(self, offset: Int, tick: Int) -> Load {
   require 0 <= offset < @period
+  claim result == @exact_load(offset, tick)
 
+  proof load_is_steady_plus_burst(self, offset, tick)
+  proof modular.whole_cycles_keep_phase(tick, offset, @period, @period)
   since_start = (tick.floor_mod(@period) - offset).floor_mod(@period)
   @steady_load() + if since_start < @burst_length() { @load } else { 0 }
 }

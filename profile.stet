@@ -1,6 +1,7 @@
 // The combined load at each tick of a cycle, and the search for where a job fits into it best.
 
-import ./job { Job }
+import ./job { Job, load_is_steady_plus_burst }
+import ./modular { phase_of }
 import ./windows
 
 internal type Profile { loads: List<Int> } where loads.size >= 1
@@ -14,6 +15,10 @@ internal fn Profile.load_at(self, tick: Int) -> Int { @loads[tick.floor_mod(@cyc
 
 // Returns the first tick with the highest load.
 internal fn Profile.peak_tick(self) -> Int {
+  claim 0 <= result < @cycle()
+  claim every tick: Int { @load_at(tick) <= @load_at(result) }
+  claim every tick in 0..result { @load_at(tick) < @load_at(result) }
+
   var peak = 0
   for tick, load in @loads {
     if load > @loads[peak] { peak = tick }
@@ -25,17 +30,44 @@ internal fn Profile.peak_tick(self) -> Int {
 // Describes the same loads over a longer cycle.
 internal fn Profile.stretch_to(edit self, cycle: Int) {
   require cycle >= 1, cycle % @cycle() == 0
+  claim @cycle() == cycle
+  claim every tick: Int { @load_at(tick) == (old self).load_at(tick) }
 
+  spec before = @loads
   if cycle > @cycle() { @loads = @loads.repeat(cycle / @cycle()) }
+  prove every tick in 0..cycle { @loads[tick] == before[phase_of(tick, before.size)] }
+  prove every tick: Int {
+    @loads[phase_of(tick, cycle)] == before[phase_of(tick, before.size)]
+  } by {
+    modular.whole_cycles_keep_phase(tick, 0, cycle, before.size)
+  }
 }
 
 internal fn Profile.add(edit self, job: Job, offset: Int) {
   require @cycle() % job.period == 0, 0 <= offset < job.period
+  claim @cycle() == (old self).cycle()
+  claim every tick: Int {
+    @load_at(tick) == (old self).load_at(tick) + job.exact_load(offset, tick)
+  } by {
+    modular.whole_cycles_keep_phase(tick, offset, @cycle(), job.period)
+    load_is_steady_plus_burst(job, offset, tick)
+  }
 
   steady_load = job.steady_load()
   burst_length = job.burst_length()
   var since_start = (-offset).floor_mod(job.period)
   for tick in 0..@loads.size {
+    invariant since_start == phase_of(tick - offset, job.period)
+    invariant @loads.size == old @loads.size
+    invariant every later in tick..@loads.size { @loads[later] == (old @loads)[later] }
+    invariant every done in 0..tick {
+      @loads[done]
+        == (old @loads)[done]
+          + steady_load
+          + if job.is_bursting(offset, done) { job.load } else { 0 }
+    }
+
+    proof modular.phase_steps(tick - offset, job.period)
     @loads[tick] += steady_load + if since_start < burst_length { job.load } else { 0 }
     since_start = next_phase(since_start, job.period)
   }

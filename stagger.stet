@@ -20,6 +20,11 @@ pub type CycleLimit = Int where 1 <= it <= 1_000_000_000
 
 pub data Placement { job: Job, offset: Int }
 
+// The definition that the claims use for the load of several jobs at a tick.
+pub spec fn combined_load(placements: [Placement], tick: Int) -> Int {
+  placements.sum(placed => placed.job.exact_load(placed.offset, tick))
+}
+
 // The highest combined load, the first tick from 0 that has it, and the jobs that make it up there,
 // in the order that they were placed.
 pub data Peak { load: Int, tick: Int, jobs: List<Share> }
@@ -58,6 +63,7 @@ pub type Schedule {
   // Every job has an offset that it permits.
   claim every placed in @placements { placed.job.permits(placed.offset) }
   claim @profile.cycle() <= @max_cycle
+  claim every tick: Int { @profile.load_at(tick) == combined_load(@placements, tick) }
   // No job ever moves or is dropped.
   claim every method {
     (old @placements).is_prefix_of(@placements)
@@ -136,9 +142,27 @@ pub fn Schedule.offset_of(self, name: Str) -> Int? { @offsets_by_name.get(name) 
 pub fn Schedule.cycle(self) -> Int { @profile.cycle() }
 
 // The combined load at any tick, in this cycle or another.
-pub fn Schedule.load_at(self, tick: Int) -> Int { @profile.load_at(tick) }
+pub fn Schedule.load_at(self, tick: Int) -> Int {
+  claim result == combined_load(@placements, tick)
+
+  @profile.load_at(tick)
+}
 
 pub fn Schedule.peak(self) -> Peak {
+  // The load first reaches the peak at its tick, and never goes over it.
+  claim result.tick >= 0 and combined_load(@placements, result.tick) == result.load
+  claim every tick in 0..result.tick { combined_load(@placements, tick) < result.load }
+  claim every tick: Int { combined_load(@placements, tick) <= result.load }
+
+  // The jobs that are named make that load there, and together they make all of it.
+  claim result.jobs.sum(share => share.load) == result.load
+  claim every share in result.jobs {
+    share.load > 0 and any placed in @placements {
+      placed.job.name == share.name
+        and placed.job.exact_load(placed.offset, result.tick) == share.load
+    }
+  }
+
   tick = @profile.peak_tick()
   var shares = List<Share>()
   for placed in @placements {

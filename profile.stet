@@ -1,5 +1,7 @@
 // The combined load at each tick of a cycle, and the search for where a job fits into it best.
 
+part proofs/profile
+
 import ./job { Job, load_is_steady_plus_burst }
 import ./modular { phase_of }
 import ./windows
@@ -79,6 +81,9 @@ internal fn Profile.add(edit self, job: Job, offset: Int) {
 internal fn Profile.best_offset(self, job: Job) -> Int {
   require @cycle() % job.period == 0
   claim job.permits(result)
+  claim every other: Int {
+    if job.permits(other) { @is_no_worse(job, result, other) }
+  }
 
   if job.offsets is :fixed(offset) { return offset }
   is_permitted = job.permitted_table()
@@ -86,15 +91,36 @@ internal fn Profile.best_offset(self, job: Job) -> Int {
 
   // Without a burst, the job makes the same load at every offset.
   width = job.burst_length()
-  if width == 0 { return first }
+  if width == 0 {
+    prove every other: Int { @is_no_worse(job, first, other) } by {
+      lower_burst_is_no_worse(self, job, first, other, 0)
+    }
 
-  highs = windows.highs(@highs_by_phase(job.period), width)
+    return first
+  }
+
+  by_phase = @highs_by_phase(job.period)
+  spec phase_highs = by_phase
+  highs = windows.highs(by_phase, width)
   totals = windows.totals(@totals_by_phase(job.period), width)
   var best = first
   for offset in first + 1..job.period {
+    invariant 0 <= best < job.period and is_permitted[best]
+    invariant every other in 0..offset {
+      if is_permitted[other] { highs[best] <= highs[other] }
+    }
+
     if is_permitted[offset] and (highs[offset], totals[offset]) < (highs[best], totals[best]) {
       best = offset
     }
+  }
+
+  prove every other: Int {
+    if job.permits(other) { @is_no_worse(job, best, other) }
+  } by {
+    window_has_burst_high(self, job, phase_highs, best, highs[best])
+    window_has_burst_high(self, job, phase_highs, other, highs[other])
+    lower_burst_is_no_worse(self, job, best, other, highs[other])
   }
 
   best
@@ -104,9 +130,16 @@ internal fn Profile.best_offset(self, job: Job) -> Int {
 // search only needs the highest load and the total load of each phase.
 fn Profile.highs_by_phase(self, period: Int) -> List<Int> {
   require 1 <= period <= @cycle()
+  claim are_highs_by_phase(@loads, period, result)
 
   var highs = copy @loads[..period], phase = 0
-  for load in @loads {
+  prove every tick in 0..period { phase_of(tick, period) == tick }
+  for tick, load in @loads {
+    invariant highs.size == period and phase == phase_of(tick, period)
+    invariant every done in 0..tick { @loads[done] <= highs[phase_of(done, period)] }
+    invariant every at in 0..period { occurs_in_phase(@loads, period, at, highs[at]) }
+
+    proof modular.phase_steps(tick, period)
     highs[phase] = max(highs[phase], load)
     phase = next_phase(phase, period)
   }
@@ -129,4 +162,15 @@ fn Profile.totals_by_phase(self, period: Int) -> List<i128> {
 // This saves a division at every tick.
 fn next_phase(phase: Int, period: Int) -> Int {
   if phase + 1 == period { 0 } else { phase + 1 }
+}
+
+// Whether the job keeps to every limit at `offset` that it would keep to at `other`.
+internal spec fn Profile.is_no_worse(self, job: Job, offset: Int, other: Int) -> Bool {
+  every limit: Int {
+    if @has_room(job, other, limit) { @has_room(job, offset, limit) }
+  }
+}
+
+internal spec fn Profile.has_room(self, job: Job, offset: Int, limit: Int) -> Bool {
+  every tick: Int { @load_at(tick) + job.exact_load(offset, tick) <= limit }
 }

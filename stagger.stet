@@ -25,6 +25,24 @@ pub spec fn combined_load(placements: [Placement], tick: Int) -> Int {
   placements.sum(placed => placed.job.exact_load(placed.offset, tick))
 }
 
+// Whether no permitted offset would give a lower peak with the earlier jobs. That is, the job's own
+// offset keeps the load within any limit that another would.
+pub spec fn gives_lowest_peak(earlier: [Placement], job: Job, offset: Int) -> Bool {
+  every other: Int {
+    every limit: Int {
+      if job.permits(other) and fits(earlier, job, other, limit) {
+        fits(earlier, job, offset, limit)
+      }
+    }
+  }
+}
+
+pub spec fn fits(earlier: [Placement], job: Job, offset: Int, limit: Int) -> Bool {
+  every tick: Int {
+    combined_load(earlier, tick) + job.exact_load(offset, tick) <= limit
+  }
+}
+
 // The highest combined load, the first tick from 0 that has it, and the jobs that make it up there,
 // in the order that they were placed.
 pub data Peak { load: Int, tick: Int, jobs: List<Share> }
@@ -62,6 +80,9 @@ pub type Schedule {
 }
   // Every job has an offset that it permits.
   claim every placed in @placements { placed.job.permits(placed.offset) }
+  claim every index, placed in @placements {
+    gives_lowest_peak(@placements[..index], placed.job, placed.offset)
+  }
   claim @profile.cycle() <= @max_cycle
   claim every tick: Int { @profile.load_at(tick) == combined_load(@placements, tick) }
   // No job ever moves or is dropped.
@@ -93,6 +114,13 @@ pub fn Schedule.add(edit self, take job: Job) -> Int fails Refusal {
 
   @profile.stretch_to(cycle)
   offset = @profile.best_offset(job)
+  prove every other: Int {
+    every limit: Int {
+      fits(@placements, job, other, limit) == @profile.has_room(job, other, limit)
+    }
+  }
+
+  prove gives_lowest_peak(@placements, job, offset)
   @profile.add(job, offset)
   @total_height = total_height
   @offsets_by_name[name] = offset

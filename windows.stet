@@ -1,36 +1,91 @@
 // Measures every window of a ring of numbers, in a time that doesn't depend on the windows' width.
 // The window at `start` has `width` items, and goes round the end of the ring if it has to.
 
+internal spec fn covers(start: Int, width: Int, size: Int, at: Int) -> Bool {
+  start <= at < start + width or at + size < start + width
+}
+
+internal spec fn is_high(ring: [Int], start: Int, width: Int, high: Int) -> Bool {
+  (every at, item in ring {
+    if covers(start, width, ring.size, at) { item <= high }
+  }) and any at, item in ring { covers(start, width, ring.size, at) and item == high }
+}
+
 // Returns the highest item of the window at each start.
 internal fn highs(take ring: List<Int>, width: Int) -> List<Int> {
   require 1 <= width <= ring.size
+  claim result.size == (old ring).size
+  claim every start, high in result { is_high(old ring, start, width, high) }
 
   count = ring.size
   var line = take ring
   line.append(copy line[..width - 1])
+  spec items = line
 
   // The line is cut into blocks of `width`, so each window is the tail of one block and the head of
   // the next. Each answer overwrites an item that no later window needs.
   var block_end = 0, head_high = 0
   for start in 0..count {
+    invariant line.size == items.size and start <= block_end < start + width
+    invariant block_end <= line.size
+    invariant every at in 0..start { line[at] == highest(items, at, at + width - 1) }
+    invariant every at in start..block_end { line[at] == highest(items, at, block_end - 1) }
+    invariant every at in block_end..line.size { line[at] == items[at] }
+    invariant if start < block_end {
+      head_high == highest(items, block_end - 1, start + width - 2)
+    }
+
     last = start + width - 1
     if start == block_end {
       block_end = start + width
-      keep_tail_highs(edit line[start..block_end])
+      keep_tail_highs(edit line, start, last)
       head_high = line[last]
     }
 
     head_high = max(head_high, line[last])
     line[start] = max(line[start], head_high)
+    prove line[start] == highest(items, start, last)
   }
 
   line.truncate(count)
+  prove every start in 0..count { is_high(old ring, start, width, line[start]) } by {
+    highest_goes_round(old ring, items, start, width)
+  }
+
   line
 }
 
-// Replaces each item with the highest of those from there on.
-fn keep_tail_highs(edit block: [Int]) {
-  for at in reverse 1..block.size { block[at - 1] = max(block[at - 1], block[at]) }
+// Replaces each item from `first` to `last` with the highest of those from there to `last`.
+fn keep_tail_highs(edit line: [Int], first: Int, last: Int) {
+  require 0 <= first <= last < line.size
+  claim every at in first..=last { line[at] == highest(old line, at, last) }
+  claim every at in 0..line.size { first <= at <= last or line[at] == (old line)[at] }
+
+  for at in reverse first..last {
+    invariant every done in at..=last { line[done] == highest(old line, done, last) }
+    invariant every other in 0..line.size {
+      at <= other <= last or line[other] == (old line)[other]
+    }
+
+    line[at] = max(line[at], line[at + 1])
+  }
+}
+
+spec fn highest(items: [Int], first: Int, last: Int) -> Int {
+  require 0 <= first <= last < items.size
+  claim every at in first..=last { items[at] <= result }
+  claim any at in first..=last { items[at] == result }
+  decreases last - first
+
+  if first == last { items[first] } else { max(items[first], highest(items, first + 1, last)) }
+}
+
+proof fn highest_goes_round(ring: [Int], line: [Int], start: Int, width: Int) {
+  require 0 <= start < ring.size, 1 <= width <= ring.size, line == ring + ring[..width - 1]
+  claim is_high(ring, start, width, highest(line, start, start + width - 1))
+
+  prove every at in 0..width - 1 { ring[at] == line[at + ring.size] }
+  prove every at in 0..ring.size { ring[at] == line[at] }
 }
 
 // Returns the total of the window at each start.

@@ -125,6 +125,9 @@ pub spec fn Job.exact_load(self, offset: Int, tick: Int) -> Int {
   @load * (lap_of(tick - offset, @period) - lap_of(tick - offset - @duration, @period))
 }
 
+// The most load that the job makes at once.
+pub spec fn Job.exact_height(self) -> Int { @load * ((@duration + @period - 1) / @period) }
+
 // A job's load is a steady part, with a burst of `load` on top for the first few ticks of each
 // run. The steady part is 0 unless a run lasts a whole period or more.
 internal fn Job.steady_load(self) -> Load { @load * (@duration / @period) }
@@ -149,8 +152,11 @@ internal proof fn load_is_steady_plus_burst(job: Job, offset: Int, tick: Int) {
   }
 }
 
-// The most load that this job makes at once.
-internal fn Job.height(self) -> Load { @load * @duration.ceil_div(@period) }
+internal fn Job.height(self) -> Load {
+  claim result == @exact_height()
+
+  @load * @duration.ceil_div(@period)
+}
 
 // The load that this job makes at a tick, if it has this offset.
 internal fn Job.load_at(self, offset: Int, tick: Int) -> Load {

@@ -5,6 +5,7 @@ pub module
 
 import ./collisions
 import ./job as jobs
+import ./modular
 import ./profile { Profile }
 
 pub type Job = jobs.Job
@@ -41,6 +42,11 @@ pub spec fn fits(earlier: [Placement], job: Job, offset: Int, limit: Int) -> Boo
   every tick: Int {
     combined_load(earlier, tick) + job.exact_load(offset, tick) <= limit
   }
+}
+
+// Whether all of these jobs repeat after this many ticks.
+pub spec fn repeat_after(placements: [Placement], ticks: Int) -> Bool {
+  every placed in placements { ticks % placed.job.period == 0 }
 }
 
 // The highest combined load, the first tick from 0 that has it, and the jobs that make it up there,
@@ -83,7 +89,16 @@ pub type Schedule {
   claim every index, placed in @placements {
     gives_lowest_peak(@placements[..index], placed.job, placed.offset)
   }
+  // The cycle is the least common multiple of the periods, and is within the limit.
+  claim every ticks: Int {
+    repeat_after(@placements, ticks) == (ticks % @profile.cycle() == 0)
+  }
   claim @profile.cycle() <= @max_cycle
+  claim @total_height == @placements.sum(placed => placed.job.exact_height())
+  claim every placed in @placements { @offsets_by_name.get(placed.job.name) == placed.offset }
+  claim every name, _ in @offsets_by_name {
+    any placed in @placements { placed.job.name == name }
+  }
   claim every tick: Int { @profile.load_at(tick) == combined_load(@placements, tick) }
   // No job ever moves or is dropped.
   claim every method {
@@ -104,6 +119,7 @@ pub fn Schedule.add(edit self, take job: Job) -> Int fails Refusal {
   }
 
   claim if succeeds { @offset_of((old job).name) == result }
+  claim succeeds == (old self).accepts(old job)
 
   name = job.name
   if @offsets_by_name.has(name) { fail Refusal { name, reason: :duplicate_name } }
@@ -112,6 +128,8 @@ pub fn Schedule.add(edit self, take job: Job) -> Int fails Refusal {
   total_height = @total_height.checked_add(job.height())
     else fail Refusal { name, reason: :total_load_too_large }
 
+  prove repeat_after(@placements, cycle) and cycle % job.period == 0
+  prove @accepts(job)
   @profile.stretch_to(cycle)
   offset = @profile.best_offset(job)
   prove every other: Int {
@@ -126,6 +144,15 @@ pub fn Schedule.add(edit self, take job: Job) -> Int fails Refusal {
   @offsets_by_name[name] = offset
   @placements.push(Placement { job, offset })
   offset
+}
+
+// A job needs a name of its own, a common cycle within the limit, and a load that can be added up.
+pub spec fn Schedule.accepts(self, job: Job) -> Bool {
+  (every placed in @placements { placed.job.name != job.name })
+    and (any ticks in 1..=@max_cycle {
+      repeat_after(@placements, ticks) and ticks % job.period == 0
+    })
+    and @placements.sum(placed => placed.job.exact_height()) + job.exact_height() <= Int.max_value()
 }
 
 // Adds the jobs that are fixed, and then the others with the most demanding first. It returns their
@@ -160,6 +187,22 @@ pub fn Schedule.add_all(edit self, batch: [Job]) -> List<Int> fails Refusal {
 
 // Returns the least common multiple, or none if it's over the limit.
 fn common_cycle(cycle: Ticks, period: Ticks, limit: CycleLimit) -> Int? {
+  claim if result is some(common) {
+    1 <= common <= limit and common % cycle == 0 and common % period == 0 and every ticks: Int {
+      (ticks % common == 0) == (ticks % cycle == 0 and ticks % period == 0)
+    }
+  } else {
+    every ticks in 1..=limit { ticks % cycle != 0 or ticks % period != 0 }
+  }
+
+  spec least = cycle * (period / period.gcd(cycle))
+  proof modular.common_multiples(cycle, period, least)
+  prove every ticks: Int {
+    (ticks % least == 0) == (ticks % cycle == 0 and ticks % period == 0)
+  } by {
+    modular.common_multiples(cycle, period, ticks)
+  }
+
   common = try cycle.checked_mul(period / period.gcd(cycle))
   if common <= limit { common } else { none }
 }

@@ -4,13 +4,47 @@
 // offsets, modulo the greatest common factor of their periods. So the jobs stay apart just when
 // their runs don't overlap on a ring of that many ticks.
 
+part proofs/collisions
+
 import ./job { Job }
+import ./modular { lap_of, phase_of }
+
+// Whether some permitted offsets keep the two jobs from ever running at the same tick.
+pub spec fn are_separable(a: Job, b: Job) -> Bool {
+  any a_offset in 0..a.period {
+    any b_offset in 0..b.period {
+      a.permits(a_offset) and b.permits(b_offset) and never_meet(a, a_offset, b, b_offset)
+    }
+  }
+}
+
+// Unlike an Int, this has no limit. Two jobs may not meet until after 2^63 ticks.
+spec data Tick { at: Int }
+
+spec fn never_meet(a: Job, a_offset: Int, b: Job, b_offset: Int) -> Bool {
+  every tick: Tick { not meet_at(a, a_offset, b, b_offset, tick) }
+}
+
+spec fn meet_at(a: Job, a_offset: Int, b: Job, b_offset: Int, tick: Tick) -> Bool {
+  a.runs_at(a_offset, tick.at) > 0 and b.runs_at(b_offset, tick.at) > 0
+}
 
 // A job's permitted offsets are those from each of `firsts` to `spread` ticks after it, modulo its
 // period. These are i128s, since a sum of two may not fit in an Int.
 data Choices { firsts: List<i128>, spread: i128 }
 
 fn choices_of(job: Job) -> Choices {
+  claim describes(result, job)
+
+  prove every offset in 0..job.period {
+    every first in 0..job.period {
+      phase_of(offset - first, job.period)
+        == if offset >= first { offset - first } else { offset - first + job.period }
+    }
+  } by {
+    phase_of_gap(offset, first, job.period)
+  }
+
   match job.offsets {
     :anywhere => Choices { firsts: [0], spread: job.period - 1 }
     :between(first, last) => Choices {
@@ -24,11 +58,15 @@ fn choices_of(job: Job) -> Choices {
 
 internal fn shared_factor(a: Job, b: Job) -> Int { a.period.gcd(b.period) }
 
-// Whether some permitted offsets keep the two jobs from ever running at the same tick.
 internal fn can_stay_apart(a: Job, b: Job) -> Bool {
+  claim result == are_separable(a, b)
+
   ring = i128(shared_factor(a, b))
   slack = ring - a.duration - b.duration
-  if slack < 0 { return false }
+  if slack < 0 {
+    proof long_runs_meet(a, b)
+    return false
+  }
 
   // b has to start at most `slack` ticks after a ends. Measuring from a's earliest end to b's
   // latest start, each job's spread allows that much more.
@@ -36,11 +74,46 @@ internal fn can_stay_apart(a: Job, b: Job) -> Bool {
   of_b = choices_of(b)
   widest_gap = slack + of_a.spread + of_b.spread
   starts = of_b.firsts.map(first => (first + of_b.spread) % ring).sorted()
-  of_a.firsts.any(first => gap_to_next(starts, (first + a.duration) % ring, ring) <= widest_gap)
+  proof separable_jobs_fit(a, of_a, b, of_b)
+  prove every first in of_b.firsts { starts.has((first + of_b.spread) % ring) }
+  prove every start in starts {
+    any first in of_b.firsts { start == (first + of_b.spread) % ring }
+  }
+
+  for done, first in of_a.firsts {
+    invariant every tried in of_a.firsts[..done] {
+      every b_first in of_b.firsts {
+        not ranges_fit(a, tried, of_a.spread, b, b_first, of_b.spread)
+      }
+    }
+
+    end = (first + a.duration) % ring
+    prove every b_first in of_b.firsts {
+      ranges_fit(a, first, of_a.spread, b, b_first, of_b.spread)
+        == (phase_of((b_first + of_b.spread) % ring - end, ring) <= widest_gap)
+    } by {
+      gap_of_phases(first + a.duration, b_first + of_b.spread, ring)
+    }
+
+    if gap_to_next(starts, end, ring) <= widest_gap { return true }
+  }
+
+  false
 }
 
 // The distance round the ring from a tick to the next of these starts, which are in order.
 fn gap_to_next(starts: [i128], tick: i128, ring: i128) -> i128 {
+  proved require starts.size > 0, starts.is_sorted(), 0 <= tick < ring
+  proved require every start in starts { 0 <= start < ring }
+  claim every start in starts { result <= phase_of(start - tick, ring) }
+  claim any start in starts { result == phase_of(start - tick, ring) }
+
+  prove every start in starts {
+    phase_of(start - tick, ring) == if start >= tick { start - tick } else { start - tick + ring }
+  } by {
+    phase_of_gap(start, tick, ring)
+  }
+
   next = starts.partition_point(start => start < tick)
   if next < starts.size { starts[next] - tick } else { starts[0] + ring - tick }
 }

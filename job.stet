@@ -119,11 +119,13 @@ internal fn Job.permitted_table(self) -> List<Bool> {
   is_permitted
 }
 
-// The definition that the claims use for a job's load. The runs that are under way at a tick are
-// those that have started by then, less those that had started a whole duration earlier.
-pub spec fn Job.exact_load(self, offset: Int, tick: Int) -> Int {
-  @load * (lap_of(tick - offset, @period) - lap_of(tick - offset - @duration, @period))
+// The definitions that the claims use for a job's runs and load. The runs that are under way at a
+// tick are those that have started by then, less those that had started a whole duration earlier.
+pub spec fn Job.runs_at(self, offset: Int, tick: Int) -> Int {
+  lap_of(tick - offset, @period) - lap_of(tick - offset - @duration, @period)
 }
+
+pub spec fn Job.exact_load(self, offset: Int, tick: Int) -> Int { @load * @runs_at(offset, tick) }
 
 // The most load that the job makes at once.
 pub spec fn Job.exact_height(self) -> Int { @load * ((@duration + @period - 1) / @period) }

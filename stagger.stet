@@ -252,9 +252,32 @@ pub data Collision { first: Text, second: Text, shared_factor: Int }
 // Returns every such pair, in the order that the jobs are listed. It doesn't examine their cycle,
 // so that may be of any length.
 pub fn unavoidable_collisions(batch: [Job]) -> List<Collision> {
+  claim every pair in result {
+    any j in 0..batch.size {
+      any i in 0..j {
+        is_about(pair, batch[i], batch[j]) and not collisions.are_separable(batch[i], batch[j])
+      }
+    }
+  }
+
+  claim every i in 0..batch.size {
+    every j in i + 1..batch.size { is_settled(result, batch[i], batch[j]) }
+  }
+
   var found = List<Collision>()
   for index, first in batch {
-    for second in batch[index + 1..] {
+    invariant every i in 0..index {
+      every j in i + 1..batch.size { is_settled(found, batch[i], batch[j]) }
+    }
+
+    for later in index + 1..batch.size {
+      invariant every i in 0..index {
+        every j in i + 1..batch.size { is_settled(found, batch[i], batch[j]) }
+      }
+
+      invariant every j in index + 1..later { is_settled(found, first, batch[j]) }
+
+      second = batch[later]
       if collisions.can_stay_apart(first, second) { continue }
       shared_factor = collisions.shared_factor(first, second)
       found.push(Collision { first: first.name, second: second.name, shared_factor })
@@ -262,4 +285,15 @@ pub fn unavoidable_collisions(batch: [Job]) -> List<Collision> {
   }
 
   found
+}
+
+// Whether the two jobs can be kept apart, or else are reported.
+pub spec fn is_settled(found: [Collision], first: Job, second: Job) -> Bool {
+  collisions.are_separable(first, second) or any pair in found { is_about(pair, first, second) }
+}
+
+pub spec fn is_about(pair: Collision, first: Job, second: Job) -> Bool {
+  pair.first == first.name
+    and pair.second == second.name
+    and pair.shared_factor == first.period.gcd(second.period)
 }

@@ -36,15 +36,6 @@ data Choices { firsts: List<i128>, spread: i128 }
 fn choices_of(job: Job) -> Choices {
   claim describes(result, job)
 
-  prove every offset in 0..job.period {
-    every first in 0..job.period {
-      phase_of(offset - first, job.period)
-        == if offset >= first { offset - first } else { offset - first + job.period }
-    }
-  } by {
-    phase_of_gap(offset, first, job.period)
-  }
-
   match job.offsets {
     :anywhere => Choices { firsts: [0], spread: job.period - 1 }
     :between(first, last) => Choices {
@@ -75,10 +66,6 @@ internal fn can_stay_apart(a: Job, b: Job) -> Bool {
   widest_gap = slack + of_a.spread + of_b.spread
   starts = of_b.firsts.map(first => (first + of_b.spread) % ring).sorted()
   proof separable_jobs_fit(a, of_a, b, of_b)
-  prove every first in of_b.firsts { starts.has((first + of_b.spread) % ring) }
-  prove every start in starts {
-    any first in of_b.firsts { start == (first + of_b.spread) % ring }
-  }
 
   for done, first in of_a.firsts {
     invariant every tried in of_a.firsts[..done] {
@@ -110,8 +97,6 @@ fn gap_to_next(starts: [i128], tick: i128, ring: i128) -> i128 {
 
   prove every start in starts {
     phase_of(start - tick, ring) == if start >= tick { start - tick } else { start - tick + ring }
-  } by {
-    phase_of_gap(start, tick, ring)
   }
 
   next = starts.partition_point(start => start < tick)

@@ -149,8 +149,6 @@ internal proof fn load_is_steady_plus_burst(job: Job, offset: Int, tick: Int) {
   spec phase = phase_of(tick - offset, job.period) - job.duration % job.period
   if phase < 0 {
     modular.splits_one_way(tick - offset - job.duration, job.period, lap - 1, phase + job.period)
-  } else {
-    modular.splits_one_way(tick - offset - job.duration, job.period, lap, phase)
   }
 }
 

@@ -60,8 +60,6 @@ internal fn Profile.add(edit self, job: Job, offset: Int) {
   var since_start = (-offset).floor_mod(job.period)
   for tick in 0..@loads.size {
     invariant since_start == phase_of(tick - offset, job.period)
-    invariant @loads.size == old @loads.size
-    invariant every later in tick..@loads.size { @loads[later] == (old @loads)[later] }
     invariant every done in 0..tick {
       @loads[done]
         == (old @loads)[done]
@@ -69,7 +67,6 @@ internal fn Profile.add(edit self, job: Job, offset: Int) {
           + if job.is_bursting(offset, done) { job.load } else { 0 }
     }
 
-    proof modular.phase_steps(tick - offset, job.period)
     @loads[tick] += steady_load + if since_start < burst_length { job.load } else { 0 }
     since_start = next_phase(since_start, job.period)
   }
@@ -91,13 +88,7 @@ internal fn Profile.best_offset(self, job: Job) -> Int {
 
   // Without a burst, the job makes the same load at every offset.
   width = job.burst_length()
-  if width == 0 {
-    prove every other: Int { @is_no_worse(job, first, other) } by {
-      lower_burst_is_no_worse(self, job, first, other, 0)
-    }
-
-    return first
-  }
+  if width == 0 { return first }
 
   by_phase = @highs_by_phase(job.period)
   spec phase_highs = by_phase
@@ -105,7 +96,6 @@ internal fn Profile.best_offset(self, job: Job) -> Int {
   totals = windows.totals(@totals_by_phase(job.period), width)
   var best = first
   for offset in first + 1..job.period {
-    invariant 0 <= best < job.period and is_permitted[best]
     invariant every other in 0..offset {
       if is_permitted[other] { highs[best] <= highs[other] }
     }
@@ -119,6 +109,8 @@ internal fn Profile.best_offset(self, job: Job) -> Int {
     if job.permits(other) { @is_no_worse(job, best, other) }
   } by {
     window_has_burst_high(self, job, phase_highs, best, highs[best])
+
+    // The other offset's bursts really meet their high, which is at least as great.
     window_has_burst_high(self, job, phase_highs, other, highs[other])
     lower_burst_is_no_worse(self, job, best, other, highs[other])
   }
@@ -133,13 +125,9 @@ fn Profile.highs_by_phase(self, period: Int) -> List<Int> {
   claim are_highs_by_phase(@loads, period, result)
 
   var highs = copy @loads[..period], phase = 0
-  prove every tick in 0..period { phase_of(tick, period) == tick }
   for tick, load in @loads {
     invariant highs.size == period and phase == phase_of(tick, period)
-    invariant every done in 0..tick { @loads[done] <= highs[phase_of(done, period)] }
-    invariant every at in 0..period { occurs_in_phase(@loads, period, at, highs[at]) }
 
-    proof modular.phase_steps(tick, period)
     highs[phase] = max(highs[phase], load)
     phase = next_phase(phase, period)
   }

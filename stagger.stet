@@ -129,7 +129,6 @@ pub fn Schedule.add(edit self, take job: Job) -> Int fails Refusal {
     else fail Refusal { name, reason: :total_load_too_large }
 
   prove repeat_after(@placements, cycle) and cycle % job.period == 0
-  prove @accepts(job)
   @profile.stretch_to(cycle)
   offset = @profile.best_offset(job)
   prove every other: Int {
@@ -171,7 +170,6 @@ pub fn Schedule.add_all(edit self, batch: [Job]) -> List<Int> fails Refusal {
   order.sort_with((a, b) => batch[a].goes_before(batch[b]))
 
   var draft = copy self, offsets = List.filled(batch.size, 0)
-  prove every index in 0..batch.size { order.has(index) }
   for done, index in order {
     invariant draft.placements.size == @placements.size + done and offsets.size == batch.size
     invariant every placed in order[..done] {
@@ -266,16 +264,10 @@ pub fn unavoidable_collisions(batch: [Job]) -> List<Collision> {
 
   var found = List<Collision>()
   for index, first in batch {
-    invariant every i in 0..index {
-      every j in i + 1..batch.size { is_settled(found, batch[i], batch[j]) }
-    }
-
     for later in index + 1..batch.size {
       invariant every i in 0..index {
         every j in i + 1..batch.size { is_settled(found, batch[i], batch[j]) }
       }
-
-      invariant every j in index + 1..later { is_settled(found, first, batch[j]) }
 
       second = batch[later]
       if collisions.can_stay_apart(first, second) { continue }

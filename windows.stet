@@ -27,7 +27,8 @@ internal fn highs(take ring: List<Int>, width: Int) -> List<Int> {
   var block_end = 0, head_high = 0
   for start in 0..count {
     invariant line.size == items.size and start <= block_end < start + width
-    invariant block_end <= line.size
+
+    // The line has the answers so far, then the tail highs of this block, and then the items.
     invariant every at in 0..start { line[at] == highest(items, at, at + width - 1) }
     invariant every at in start..block_end { line[at] == highest(items, at, block_end - 1) }
     invariant every at in block_end..line.size { line[at] == items[at] }
@@ -44,14 +45,9 @@ internal fn highs(take ring: List<Int>, width: Int) -> List<Int> {
 
     head_high = max(head_high, line[last])
     line[start] = max(line[start], head_high)
-    prove line[start] == highest(items, start, last)
   }
 
   line.truncate(count)
-  prove every start in 0..count { is_high(old ring, start, width, line[start]) } by {
-    highest_goes_round(old ring, items, start, width)
-  }
-
   line
 }
 
@@ -61,14 +57,7 @@ fn keep_tail_highs(edit line: [Int], first: Int, last: Int) {
   claim every at in first..=last { line[at] == highest(old line, at, last) }
   claim every at in 0..line.size { first <= at <= last or line[at] == (old line)[at] }
 
-  for at in reverse first..last {
-    invariant every done in at..=last { line[done] == highest(old line, done, last) }
-    invariant every other in 0..line.size {
-      at <= other <= last or line[other] == (old line)[other]
-    }
-
-    line[at] = max(line[at], line[at + 1])
-  }
+  for at in reverse first..last { line[at] = max(line[at], line[at + 1]) }
 }
 
 spec fn highest(items: [Int], first: Int, last: Int) -> Int {
@@ -78,14 +67,6 @@ spec fn highest(items: [Int], first: Int, last: Int) -> Int {
   decreases last - first
 
   if first == last { items[first] } else { max(items[first], highest(items, first + 1, last)) }
-}
-
-proof fn highest_goes_round(ring: [Int], line: [Int], start: Int, width: Int) {
-  require 0 <= start < ring.size, 1 <= width <= ring.size, line == ring + ring[..width - 1]
-  claim is_high(ring, start, width, highest(line, start, start + width - 1))
-
-  prove every at in 0..width - 1 { ring[at] == line[at + ring.size] }
-  prove every at in 0..ring.size { ring[at] == line[at] }
 }
 
 // Returns the total of the window at each start.

@@ -21,7 +21,6 @@ proof fn periods_keep_phase(n: Int, a: Job, a_laps: Int, b: Job, b_laps: Int) {
 
   spec ring = ring_of(a, b)
   spec laps = a_laps * (a.period / ring) + b_laps * (b.period / ring)
-  prove laps * ring == a_laps * a.period + b_laps * b.period
   modular.whole_laps_keep_phase(n, laps, ring)
 }
 
@@ -33,8 +32,6 @@ proof fn clear_jobs_do_not_meet(a: Job, a_offset: Int, b: Job, b_offset: Int, ti
   require is_clear(a, a_offset, b, b_offset)
   claim a.runs_at(a_offset, tick) <= 0 or b.runs_at(b_offset, tick) <= 0
 
-  runs_early_in_period(a, a_offset, tick)
-  runs_early_in_period(b, b_offset, tick)
   spec into_a = phase_of(tick - a_offset, a.period)
   spec into_b = phase_of(tick - b_offset, b.period)
   if into_a < a.duration and into_b < b.duration {
@@ -46,7 +43,6 @@ proof fn clear_jobs_do_not_meet(a: Job, a_offset: Int, b: Job, b_offset: Int, ti
       b,
       -lap_of(tick - b_offset, b.period),
     )
-    modular.splits_one_way(gap, ring_of(a, b), -1, gap + ring_of(a, b))
   }
 }
 
@@ -71,8 +67,9 @@ proof fn other_jobs_meet(a: Job, a_offset: Int, b: Job, b_offset: Int) {
   modular.whole_laps_keep_phase(into_b, -(laps * multiples.y), b.period)
   phase_is_no_larger(into_a, a.period)
   phase_is_no_larger(into_b, b.period)
-  runs_early_in_period(a, a_offset, tick.at)
   runs_early_in_period(b, b_offset, tick.at)
+
+  // This is the tick that `never_meet` says there isn't.
   prove meet_at(a, a_offset, b, b_offset, tick)
 }
 
@@ -89,12 +86,6 @@ spec fn describes(choices: Choices, job: Job) -> Bool {
       job.permits(offset)
         == any first in choices.firsts { phase_of(offset - first, job.period) <= choices.spread }
     }
-}
-
-proof fn phase_of_gap(offset: Int, first: Int, period: Int) {
-  require 0 <= offset < period, 0 <= first < period
-  claim phase_of(offset - first, period)
-    == if offset >= first { offset - first } else { offset - first + period }
 }
 
 // The test that the code makes of one range of a's offsets and one of b's.
@@ -144,8 +135,6 @@ proof fn clear_offsets_fit(
       -lap_of(b_offset - b_first, b.period),
     )
     modular.whole_laps_keep_phase(phase_of(gap, ring) + extra, lap_of(gap, ring), ring)
-    phase_is_no_larger(phase_of(gap, ring) + extra, ring)
-    prove ranges_fit(a, a_first, of_a.spread, b, b_first, of_b.spread)
   }
 }
 
@@ -170,7 +159,6 @@ proof fn fitting_ranges_separate(
   spec b_offset = phase_of(b_first + of_b.spread - earlier, b.period)
   spec a_laps = lap_of(a_first + later, a.period)
   spec b_laps = lap_of(b_first + of_b.spread - earlier, b.period)
-  modular.splits_one_way(a_offset - a_first, a.period, -a_laps, later)
   modular.splits_one_way(b_offset - b_first, b.period, -b_laps, of_b.spread - earlier)
   prove a.permits(a_offset) and b.permits(b_offset)
 
@@ -181,12 +169,9 @@ proof fn fitting_ranges_separate(
     lap_of(gap, ring),
     phase_of(gap, ring) - later - earlier,
   )
-  prove is_clear(a, a_offset, b, b_offset)
   prove every tick: Tick { not meet_at(a, a_offset, b, b_offset, tick) } by {
     clear_jobs_do_not_meet(a, a_offset, b, b_offset, tick.at)
   }
-
-  prove never_meet(a, a_offset, b, b_offset)
 }
 
 proof fn separable_jobs_fit(a: Job, of_a: Choices, b: Job, of_b: Choices) {

@@ -27,14 +27,6 @@ proof fn burst_is_window(job: Job, offset: Int, tick: Int) {
   require 0 <= offset < job.period
   claim job.is_bursting(offset, tick)
     == windows.covers(offset, job.duration % job.period, job.period, phase_of(tick, job.period))
-
-  spec lap = modular.lap_of(tick, job.period)
-  spec gap = phase_of(tick, job.period) - offset
-  if gap < 0 {
-    modular.splits_one_way(tick - offset, job.period, lap - 1, gap + job.period)
-  } else {
-    modular.splits_one_way(tick - offset, job.period, lap, gap)
-  }
 }
 
 // A window over the phases' highs holds the highest load that the job's bursts meet.
@@ -47,9 +39,7 @@ proof fn window_has_burst_high(profile: Profile, job: Job, highs: [Int], offset:
   prove every tick: Int {
     if job.is_bursting(offset, tick) { profile.load_at(tick) <= high }
   } by {
-    burst_is_window(job, offset, tick)
     modular.whole_cycles_keep_phase(tick, 0, profile.loads.size, job.period)
-    prove profile.load_at(tick) == profile.loads[phase_of(tick, profile.loads.size)]
     prove highs[phase_of(tick, job.period)] <= high
   }
 
@@ -73,14 +63,6 @@ proof fn lower_burst_is_no_worse(profile: Profile, job: Job, offset: Int, other:
     prove every tick in 0..profile.loads.size {
       if job.is_bursting(other, tick) { profile.loads[tick] + steady + job.load <= limit }
     } by {
-      load_is_steady_plus_burst(job, other, tick)
-      prove profile.load_at(tick) == profile.loads[tick]
-    }
-
-    prove every tick: Int {
-      profile.load_at(tick) + job.exact_load(offset, tick) <= limit
-    } by {
-      load_is_steady_plus_burst(job, offset, tick)
       load_is_steady_plus_burst(job, other, tick)
     }
   }

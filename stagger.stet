@@ -86,6 +86,7 @@ pub type Schedule {
 }
   // Every job has an offset that it permits.
   claim every placed in @placements { placed.job.permits(placed.offset) }
+  // Each gave the lowest peak with the jobs before it.
   claim every index, placed in @placements {
     gives_lowest_peak(@placements[..index], placed.job, placed.offset)
   }
@@ -94,6 +95,8 @@ pub type Schedule {
     repeat_after(@placements, ticks) == (ticks % @profile.cycle() == 0)
   }
   claim @profile.cycle() <= @max_cycle
+  claim every method { @max_cycle == old @max_cycle }
+  // The total, the index and the profile all agree with the placements.
   claim @total_height == @placements.sum(placed => placed.job.exact_height())
   claim every placed in @placements { @offsets_by_name.get(placed.job.name) == placed.offset }
   claim every name, _ in @offsets_by_name {
@@ -107,6 +110,8 @@ pub type Schedule {
   }
 
 pub fn Schedule.new(max_cycle: CycleLimit = default_max_cycle) -> Schedule {
+  claim result.max_cycle == max_cycle and result.placements.is_empty()
+
   Schedule { max_cycle }
 }
 
@@ -223,13 +228,18 @@ pub fn Schedule.peak(self) -> Peak {
   claim every tick in 0..result.tick { combined_load(@placements, tick) < result.load }
   claim every tick: Int { combined_load(@placements, tick) <= result.load }
 
-  // The jobs that are named make that load there, and together they make all of it.
+  // The jobs that are named are those that make load there, and their shares add up to the peak.
   claim result.jobs.sum(share => share.load) == result.load
   claim every share in result.jobs {
     share.load > 0 and any placed in @placements {
       placed.job.name == share.name
         and placed.job.exact_load(placed.offset, result.tick) == share.load
     }
+  }
+
+  claim every placed in @placements {
+    placed.job.exact_load(placed.offset, result.tick) == 0
+      or any share in result.jobs { share.name == placed.job.name }
   }
 
   tick = @profile.peak_tick()

@@ -275,10 +275,6 @@ pub fn unavoidable_collisions(batch: [Job]) -> List<Collision> {
   var found = List<Collision>()
   for index, first in batch {
     for later in index + 1..batch.size {
-      invariant every i in 0..index {
-        every j in i + 1..batch.size { is_settled(found, batch[i], batch[j]) }
-      }
-
       second = batch[later]
       if collisions.can_stay_apart(first, second) { continue }
       shared_factor = collisions.shared_factor(first, second)

@@ -62,20 +62,11 @@ proof fn other_jobs_meet(a: Job, a_offset: Int, b: Job, b_offset: Int) {
   prove laps * ring == laps * multiples.x * a.period + laps * multiples.y * b.period
 
   spec tick = Tick { at: a_offset + into_a + laps * multiples.x * a.period }
-  modular.whole_laps_keep_phase(into_a, laps * multiples.x, a.period)
-  prove tick.at - b_offset == into_b + -(laps * multiples.y) * b.period
   modular.whole_laps_keep_phase(into_b, -(laps * multiples.y), b.period)
-  phase_is_no_larger(into_a, a.period)
-  phase_is_no_larger(into_b, b.period)
   runs_early_in_period(b, b_offset, tick.at)
 
   // This is the tick that `never_meet` says there isn't.
   prove meet_at(a, a_offset, b, b_offset, tick)
-}
-
-proof fn phase_is_no_larger(n: Int, period: Int) {
-  require n >= 0, period >= 1
-  claim phase_of(n, period) <= n
 }
 
 spec fn describes(choices: Choices, job: Job) -> Bool {

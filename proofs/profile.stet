@@ -40,7 +40,6 @@ proof fn window_has_burst_high(profile: Profile, job: Job, highs: [Int], offset:
     if job.is_bursting(offset, tick) { profile.load_at(tick) <= high }
   } by {
     modular.whole_cycles_keep_phase(tick, 0, profile.loads.size, job.period)
-    prove highs[phase_of(tick, job.period)] <= high
   }
 
   prove every tick in 0..profile.loads.size {

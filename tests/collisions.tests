@@ -5,7 +5,9 @@ import ./plain { DrawnJobs, highest, named, permitted, with_runs }
 fn always_meet(a: Job, b: Job) -> Bool {
   one_a = Job("a", a.period, a.duration)
   one_b = Job("b", b.period, b.duration)
-  idle = List.filled(a.period * b.period, 0)
+  var cycle = a.period
+  while cycle % b.period != 0 { cycle += a.period }
+  idle = List.filled(cycle, 0)
   permitted(a).all(a_offset => {
     a_runs = with_runs(idle, one_a, a_offset)
     permitted(b).all(b_offset => {

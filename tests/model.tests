@@ -5,8 +5,8 @@ test "each job gets a permitted offset with the lowest peak, and no other moves"
   drawn: DrawnJobs,
 ) {
   var schedule = Schedule.new(), loads = idle(), offsets = List<Int>()
-  for index, next in drawn {
-    job = next.job("{index}")
+  jobs = named(drawn, "job")
+  for job in jobs {
     offset = schedule.add(job)
     expect permitted(job).has(offset)
 
@@ -16,16 +16,13 @@ test "each job gets a permitted offset with the lowest peak, and no other moves"
 
     offsets.push(offset)
     expect schedule.placements.map(placed => placed.offset) == offsets
-    for earlier, kept in offsets { expect schedule.offset_of("{earlier}") == kept }
+    for earlier, kept in offsets { expect schedule.offset_of(jobs[earlier].name) == kept }
   }
 }
 
 test "the loads and the peak are those of the runs played out" (drawn: DrawnJobs) {
   var schedule = Schedule.new(), loads = idle()
-  for index, next in drawn {
-    job = next.job("{index}")
-    loads = with_runs(loads, job, schedule.add(job))
-  }
+  for job in named(drawn, "job") { loads = with_runs(loads, job, schedule.add(job)) }
 
   for tick in -horizon..2 * horizon {
     expect schedule.load_at(tick) == loads[tick.floor_mod(horizon)]
@@ -48,8 +45,7 @@ test "a job is refused just when no cycle within the limit suits every period" (
   limit: SmallLimit,
 ) {
   var schedule = Schedule.new(limit), cycles = List.filled_by(limit, index => index + 1)
-  for index, next in drawn {
-    job = next.job("{index}")
+  for job in named(drawn, "job") {
     suitable = cycles.filter(cycle => cycle % job.period == 0)
     if suitable.is_empty() {
       expect schedule.add(job) fails Refusal { reason: :cycle_too_long(_), .. }

@@ -1,32 +1,55 @@
-// Small jobs to draw, and a plain model that plays their runs out tick by tick. It only uses the
+// Jobs to draw, and a plain model that plays their runs out tick by tick. It only uses the
 // package to turn a drawn job into a real one.
 import stagger { Job, Offsets }
 
 // Every drawn period divides this.
-pub const horizon = 60
+pub const horizon = 360
 
-pub type Period = Int where 1 <= it <= 6
-pub type Length = Int where 1 <= it <= 8
 pub type Weight = Int where 0 <= it <= 5
-pub type Pick = Int where 0 <= it <= 5
+pub type Pick = Int where 0 <= it < horizon
 pub type Choice = anywhere | between(Pick, Pick) | one_of(Pick, Pick, Pick) | fixed(Pick)
 
-pub data Drawn { period: Period, duration: Length, load: Weight, choice: Choice }
-pub type DrawnJobs = List<Drawn> where it.size <= 8
+// These jobs are nearly always running, and their runs often outlast their periods.
+pub type Period = Int where 1 <= it <= 6
+pub type Length = Int where 1 <= it <= 8
+pub data Busy { period: Period, duration: Length, load: Weight, choice: Choice }
 
-pub fn Drawn.job(self, name: Str) -> Job {
-  offsets: Offsets = match @choice {
-    :anywhere => :anywhere
-    :between(first, last) => :between(first % @period, last % @period)
-    :one_of(a, b, c) => :one_of([a % @period, b % @period, c % @period])
-    :fixed(offset) => :fixed(offset % @period)
-  }
+// These are more like real jobs. Their runs are short, and their periods share large factors.
+const long_periods = [60, 120, 30, 90, 24, 45, 20, 36, 40, 72, 180, 360]
+pub type PeriodIndex = Int where 0 <= it < long_periods.size
+pub type Percent = Int where 0 <= it <= 25
+pub data Sparse { period: PeriodIndex, percent_running: Percent, load: Weight, choice: Choice }
 
-  Job(name, @period, @duration, @load, offsets)
+pub type BusyJobs = List<Busy> where it.size <= 8
+pub type SparseJobs = List<Sparse> where it.size <= 8
+pub data DrawnJobs { busy: BusyJobs, sparse: SparseJobs }
+
+// A test that calls this runs on the busy jobs, on the sparse ones, and on both together.
+pub fn named(drawn: DrawnJobs, prefix: Str) -> List<Job> {
+  busy = List.filled_by(drawn.busy.size, index => drawn.busy[index].job("{prefix} busy {index}"))
+  sparse = List.filled_by(drawn.sparse.size, index => {
+    drawn.sparse[index].job("{prefix} sparse {index}")
+  })
+
+  each(busy, sparse, sparse + busy)
 }
 
-pub fn named(drawn: [Drawn], prefix: Str) -> List<Job> {
-  List.filled_by(drawn.size, index => drawn[index].job("{prefix} {index}"))
+fn Busy.job(self, name: Str) -> Job {
+  Job(name, @period, @duration, @load, @choice.within(@period))
+}
+
+fn Sparse.job(self, name: Str) -> Job {
+  period = long_periods[@period]
+  Job(name, period, 1 + period * @percent_running / 100, @load, @choice.within(period))
+}
+
+fn Choice.within(self, period: Int) -> Offsets {
+  match self {
+    :anywhere => :anywhere
+    :between(first, last) => :between(first % period, last % period)
+    :one_of(a, b, c) => :one_of([a % period, b % period, c % period])
+    :fixed(offset) => :fixed(offset % period)
+  }
 }
 
 pub fn permitted(job: Job) -> List<Int> {

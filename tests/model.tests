@@ -20,6 +20,30 @@ test "each job gets a permitted offset with the lowest peak, and no other moves"
   }
 }
 
+// The highest and the total of the loads that a job's runs meet. If its runs overlap, just the
+// ticks with the most of them count.
+fn loads_met(loads: [Int], job: Job, offset: Int) -> (Int, Int) {
+  runs = with_runs(idle(), Job(job.name, job.period, job.duration), offset)
+  most = highest(runs)
+  var met = List<Int>()
+  for tick, load in loads {
+    if runs[tick] == most { met.push(load) }
+  }
+
+  (highest(met), met.sum())
+}
+
+test "each job meets the lowest load, then the least in total, and then starts earliest" (
+  drawn: DrawnJobs,
+) {
+  var schedule = Schedule.new(), loads = idle()
+  for job in named(drawn, "job") {
+    offset = schedule.add(job)
+    expect offset == permitted(job).min_by(other => (loads_met(loads, job, other), other))
+    loads = with_runs(loads, job, offset)
+  }
+}
+
 test "the loads and the peak are those of the runs played out" (drawn: DrawnJobs) {
   var schedule = Schedule.new(), loads = idle()
   for job in named(drawn, "job") { loads = with_runs(loads, job, schedule.add(job)) }

@@ -24,9 +24,24 @@ pub type Job {
   pub readonly load: Load,
   pub readonly offsets: Offsets,
 }
-  claim is_within(@offsets, @period)
+  claim is_valid(@period, @duration, @load, @offsets)
 
-spec fn is_within(offsets: Offsets, period: Int) -> Bool {
+pub spec fn is_valid(period: Int, duration: Int, load: Int, offsets: Offsets) -> Bool {
+  period >= 1
+    and duration >= 1
+    and load >= 0
+    and load * most_runs(period, duration) <= Int.max_value()
+    and is_within(offsets, period)
+}
+
+// How many of a job's runs can be under way at once.
+pub spec fn most_runs(period: Int, duration: Int) -> Int {
+  require period >= 1
+
+  (duration + period - 1) / period
+}
+
+pub spec fn is_within(offsets: Offsets, period: Int) -> Bool {
   match offsets {
     :anywhere => true
     :between(first, last) => 0 <= first < period and 0 <= last < period
@@ -44,6 +59,22 @@ pub type Flaw =
   | load_too_large
   | no_offsets
   | offset_outside_period(Int)
+
+pub spec fn has_flaw(period: Int, duration: Int, load: Int, offsets: Offsets, flaw: Flaw) -> Bool {
+  match flaw {
+    :period_not_positive => period < 1
+    :duration_not_positive => duration < 1
+    :negative_load => load < 0
+    :load_too_large => period >= 1 and load * most_runs(period, duration) > Int.max_value()
+    :no_offsets => offsets is :one_of(listed) and listed.is_empty()
+    :offset_outside_period(offset) => not (0 <= offset < period) and match offsets {
+      :anywhere => false
+      :between(first, last) => offset == first or offset == last
+      :one_of(listed) => listed.has(offset)
+      :fixed(only) => offset == only
+    }
+  }
+}
 
 InvalidJob is Shown {
   fn text(self) -> Text {
@@ -67,6 +98,11 @@ pub fn Job.new(
   load: Int = 1,
   take offsets: Offsets = :anywhere,
 ) -> Job fails InvalidJob {
+  claim succeeds == is_valid(period, duration, load, old offsets)
+  claim if fails InvalidJob(invalid) {
+    invalid.name == name and has_flaw(period, duration, load, old offsets, invalid.flaw)
+  }
+
   claim if succeeds {
     result.name == name
       and result.period == period
@@ -98,7 +134,17 @@ fn find_offset_flaw(offsets: [Int], period: Int) -> Flaw? {
   :offset_outside_period(try offsets.first_where(offset => not (0 <= offset < period)))
 }
 
+// The claims on schedules and collisions rely on this, so it has its own, in other terms.
 pub fn Job.permits(self, offset: Int) -> Bool {
+  claim result
+    == (0 <= offset < @period and match @offsets {
+      :anywhere => true
+      // Counting up from the first, and round the period, it comes no later than the last.
+      :between(first, last) => phase_of(offset - first, @period) <= phase_of(last - first, @period)
+      :one_of(listed) => any one in listed { one == offset }
+      :fixed(only) => offset == only
+    })
+
   0 <= offset < @period and match @offsets {
     :anywhere => true
     :between(first, last) if first <= last => first <= offset <= last
@@ -128,7 +174,24 @@ pub spec fn Job.runs_at(self, offset: Int, tick: Int) -> Int {
 pub spec fn Job.exact_load(self, offset: Int, tick: Int) -> Int { @load * @runs_at(offset, tick) }
 
 // The most load that the job makes at once.
-pub spec fn Job.exact_height(self) -> Int { @load * ((@duration + @period - 1) / @period) }
+pub spec fn Job.exact_height(self) -> Int { @load * most_runs(@period, @duration) }
+
+// These tie those definitions to what a run is. The run that starts in each lap is under way just
+// from its start until its duration is over.
+pub proof fn counts_runs_under_way(job: Job, offset: Int, tick: Int, lap: Int) {
+  spec start = offset + lap * job.period
+  spec latest = lap_of(tick - offset, job.period)
+  claim (start <= tick < start + job.duration)
+    == (latest - job.runs_at(offset, tick) < lap <= latest)
+}
+
+pub proof fn height_is_highest_load(job: Job, offset: Int, tick: Int) {
+  claim 0 <= job.exact_load(offset, tick) <= job.exact_height()
+  claim job.exact_load(offset, offset) == job.exact_height()
+
+  load_is_steady_plus_burst(job, offset, tick)
+  load_is_steady_plus_burst(job, offset, offset)
+}
 
 // A job's load is a steady part, with a burst of `load` on top for the first few ticks of each
 // run. The steady part is 0 unless a run lasts a whole period or more.

@@ -208,6 +208,13 @@ internal proof fn load_is_steady_plus_burst(job: Job, offset: Int, tick: Int) {
     == job.load * (job.duration / job.period)
       + if job.is_bursting(offset, tick) { job.load } else { 0 }
 
+  runs_are_steady_plus_burst(job, offset, tick)
+}
+
+internal proof fn runs_are_steady_plus_burst(job: Job, offset: Int, tick: Int) {
+  claim job.runs_at(offset, tick)
+    == job.duration / job.period + if job.is_bursting(offset, tick) { 1 } else { 0 }
+
   spec lap = lap_of(tick - offset, job.period) - job.duration / job.period
   spec phase = phase_of(tick - offset, job.period) - job.duration % job.period
   if phase < 0 {

@@ -2,11 +2,13 @@
 
 part proofs/profile
 
-import ./job { Job, load_is_steady_plus_burst }
+import ./job { Job, load_is_steady_plus_burst, runs_are_steady_plus_burst }
 import ./modular { phase_of }
+import ./ranking
 import ./windows
 
-internal type Profile { loads: List<Int> } where loads.size >= 1
+internal type Profile { internal readonly loads: List<Int> } where loads.size >= 1
+  claim every load in @loads { load >= 0 }
 
 // Makes a profile with no load, and a cycle of one tick.
 internal fn Profile.new() -> Profile { Profile { loads: [0] } }
@@ -77,7 +79,7 @@ internal fn Profile.add(edit self, job: Job, offset: Int) {
 // offset whose bursts meet the least load in total, and then to the earliest.
 internal fn Profile.best_offset(self, job: Job) -> Int {
   require @cycle() % job.period == 0
-  claim job.permits(result)
+  claim ranking.is_best(@loads, job, result)
   claim every other: Int {
     if job.permits(other) { @is_no_worse(job, result, other) }
   }
@@ -88,16 +90,31 @@ internal fn Profile.best_offset(self, job: Job) -> Int {
 
   // Without a burst, the job makes the same load at every offset.
   width = job.burst_length()
-  if width == 0 { return first }
+  if width == 0 {
+    proof steady_job_ties(@loads, job, first)
+    return first
+  }
 
   by_phase = @highs_by_phase(job.period)
   spec phase_highs = by_phase
   highs = windows.highs(by_phase, width)
-  totals = windows.totals(@totals_by_phase(job.period), width)
+  phase_totals = @totals_by_phase(job.period)
+  totals = windows.totals(phase_totals, width)
+  prove every offset in 0..job.period {
+    highs[offset] == ranking.highest_met(@loads, job, offset)
+      and totals[offset] == ranking.total_met(@loads, job, offset)
+  } by {
+    window_has_highest_met(self, job, phase_highs, offset, highs[offset])
+    window_has_total_met(@loads, job, phase_totals, offset)
+  }
+
   var best = first
   for offset in first + 1..job.period {
+    invariant 0 <= best < offset and is_permitted[best]
     invariant every other in 0..offset {
-      if is_permitted[other] { highs[best] <= highs[other] }
+      if is_permitted[other] {
+        (highs[best], totals[best], best) <= (highs[other], totals[other], other)
+      }
     }
 
     if is_permitted[offset] and (highs[offset], totals[offset]) < (highs[best], totals[best]) {
@@ -137,9 +154,14 @@ fn Profile.highs_by_phase(self, period: Int) -> List<Int> {
 
 fn Profile.totals_by_phase(self, period: Int) -> List<i128> {
   require 1 <= period <= @cycle()
+  claim result.size == period
+  claim every phase, total in result { total == phase_total(@loads, period, phase, @loads.size) }
 
   var totals = List.filled(period, i128(0)), phase = 0
-  for load in @loads {
+  for tick, load in @loads {
+    invariant totals.size == period and phase == phase_of(tick, period)
+    invariant every at in 0..period { totals[at] == phase_total(@loads, period, at, tick) }
+
     totals[phase] += load
     phase = next_phase(phase, period)
   }

@@ -7,6 +7,7 @@ import ./collisions
 import ./job as jobs
 import ./modular
 import ./profile { Profile }
+import ./ranking
 
 pub type Job = jobs.Job
 pub type Ticks = jobs.Ticks
@@ -47,6 +48,24 @@ pub spec fn fits(earlier: [Placement], job: Job, offset: Int, limit: Int) -> Boo
 // Whether all of these jobs repeat after this many ticks.
 pub spec fn repeat_after(placements: [Placement], ticks: Int) -> Bool {
   every placed in placements { ticks % placed.job.period == 0 }
+}
+
+// Whether this is the least common multiple of the jobs' periods.
+pub spec fn is_cycle_of(placements: [Placement], cycle: Int) -> Bool {
+  cycle >= 1 and every ticks: Int { repeat_after(placements, ticks) == (ticks % cycle == 0) }
+}
+
+// Whether the last job has the offset that ranks best against the others, over their common cycle.
+pub spec fn ends_with_best(placements: [Placement]) -> Bool {
+  last = placements.last() else return false
+  any cycle: Int {
+    is_cycle_of(placements, cycle)
+      and ranking.is_best(loads_of(placements[..placements.size - 1], cycle), last.job, last.offset)
+  }
+}
+
+pub spec fn loads_of(placements: [Placement], cycle: Int) -> [Int] {
+  range_list(0, cycle).map(tick => combined_load(placements, tick))
 }
 
 // The highest combined load, the first tick from 0 that has it, and the jobs that make it up there,
@@ -90,10 +109,10 @@ pub type Schedule {
   claim every index, placed in @placements {
     gives_lowest_peak(@placements[..index], placed.job, placed.offset)
   }
+  // Each also met the lowest load, then the least in total, and then was the earliest.
+  claim every count in 1..=@placements.size { ends_with_best(@placements[..count]) }
   // The cycle is the least common multiple of the periods, and is within the limit.
-  claim every ticks: Int {
-    repeat_after(@placements, ticks) == (ticks % @profile.cycle() == 0)
-  }
+  claim is_cycle_of(@placements, @profile.cycle())
   claim @profile.cycle() <= @max_cycle
   claim every method { @max_cycle == old @max_cycle }
   // The total, the index and the profile all agree with the placements.
@@ -143,6 +162,11 @@ pub fn Schedule.add(edit self, take job: Job) -> Int fails Refusal {
   }
 
   prove gives_lowest_peak(@placements, job, offset)
+  prove @profile.loads == loads_of(@placements, cycle)
+  spec grown = @placements + [Placement { job, offset }]
+  prove is_cycle_of(grown, cycle)
+  prove grown[..grown.size - 1] == @placements
+  prove ends_with_best(grown)
   @profile.add(job, offset)
   @total_height = total_height
   @offsets_by_name[name] = offset

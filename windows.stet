@@ -1,6 +1,8 @@
 // Measures every window of a ring of numbers, in a time that doesn't depend on the windows' width.
 // The window at `start` has `width` items, and goes round the end of the ring if it has to.
 
+part proofs/windows
+
 internal spec fn covers(start: Int, width: Int, size: Int, at: Int) -> Bool {
   start <= at < start + width or at + size < start + width
 }
@@ -69,14 +71,26 @@ spec fn highest(items: [Int], first: Int, last: Int) -> Int {
   if first == last { items[first] } else { max(items[first], highest(items, first + 1, last)) }
 }
 
+internal spec fn total_of(ring: [i128], start: Int, width: Int) -> Int {
+  range_list(0, ring.size).sum(at => if covers(start, width, ring.size, at) { ring[at] } else { 0 })
+}
+
 // Returns the total of the window at each start.
 internal fn totals(ring: [i128], width: Int) -> List<i128> {
   require 1 <= width <= ring.size
+  claim result.size == ring.size
+  claim every start, total in result { total == total_of(ring, start, width) }
 
-  var total = ring[..width].sum()
-  List.filled_by(ring.size, start => {
-    here = total
+  var total = ring[..width].sum(), found = List.filled(ring.size, i128(0))
+  proof first_window_is_prefix(ring, width, ring.size)
+  for start in 0..ring.size {
+    invariant total == total_of(ring, start, width) and found.size == ring.size
+    invariant every done in 0..start { found[done] == total_of(ring, done, width) }
+
+    found[start] = total
+    proof window_slides(ring, start, width, ring.size)
     total += ring[(start + width) % ring.size] - ring[start]
-    here
-  })
+  }
+
+  found
 }

@@ -1,4 +1,5 @@
-// Why the offset whose window has the lowest high also gives the lowest peak.
+// Why the windows over the phases measure the load that a job meets, and why the offset whose
+// window has the lowest high also gives the lowest peak.
 
 part of profile
 
@@ -64,5 +65,105 @@ proof fn lower_burst_is_no_worse(profile: Profile, job: Job, offset: Int, other:
     } by {
       load_is_steady_plus_burst(job, other, tick)
     }
+  }
+}
+
+proof fn meets_in_burst(job: Job, offset: Int, tick: Int) {
+  claim ranking.meets(job, offset, tick)
+    == (job.duration % job.period == 0 or job.is_bursting(offset, tick))
+
+  runs_are_steady_plus_burst(job, offset, tick)
+}
+
+proof fn window_has_highest_met(profile: Profile, job: Job, highs: [Int], offset: Int, high: Int) {
+  require profile.loads.size % job.period == 0, 0 <= offset < job.period
+  require are_highs_by_phase(profile.loads, job.period, highs), job.duration % job.period != 0
+  require windows.is_high(highs, offset, job.duration % job.period, high)
+  claim high == ranking.highest_met(profile.loads, job, offset)
+
+  window_has_burst_high(profile, job, highs, offset, high)
+  prove every tick in 0..profile.loads.size {
+    ranking.meets(job, offset, tick) == job.is_bursting(offset, tick)
+  } by {
+    meets_in_burst(job, offset, tick)
+  }
+
+  prove every tick in 0..profile.loads.size { profile.load_at(tick) == profile.loads[tick] }
+}
+
+// The total load at those of the first `count` ticks that have this phase.
+spec fn phase_total(loads: [Int], period: Int, phase: Int, count: Int) -> Int {
+  require period >= 1, 0 <= count <= loads.size
+
+  range_list(0, count).sum(tick => if phase_of(tick, period) == phase { loads[tick] } else { 0 })
+}
+
+// Adding up phase by phase gives the same total as adding up tick by tick.
+proof fn window_has_total_met(loads: [Int], job: Job, totals: [i128], offset: Int) {
+  require 0 <= offset < job.period, job.duration % job.period != 0, totals.size == job.period
+  require every phase, total in totals {
+    total == phase_total(loads, job.period, phase, loads.size)
+  }
+
+  claim windows.total_of(totals, offset, job.duration % job.period)
+    == ranking.total_met(loads, job, offset)
+
+  spec width = job.duration % job.period
+  spec phases = range_list(0, job.period)
+  prove every tick in 0..loads.size {
+    (if ranking.meets(job, offset, tick) { loads[tick] } else { 0 })
+      == phases.sum(phase => part_met(loads, job, offset, phase, tick))
+  } by {
+    meets_in_burst(job, offset, tick)
+    burst_is_window(job, offset, tick)
+    sum_differs_at(
+      phases,
+      phase_of(tick, job.period),
+      phase => part_met(loads, job, offset, phase, tick),
+      _ => 0,
+    )
+  }
+
+  prove every phase in 0..job.period {
+    (if windows.covers(offset, width, job.period, phase) { totals[phase] } else { 0 })
+      == range_list(0, loads.size).sum(tick => part_met(loads, job, offset, phase, tick))
+  } by {
+    cases windows.covers(offset, width, job.period, phase)
+  }
+
+  sum_by_rows_or_columns(
+    phases,
+    range_list(0, loads.size),
+    (phase, tick) => part_met(loads, job, offset, phase, tick),
+    phase => if windows.covers(offset, width, totals.size, phase) {
+      totals.get(phase) else 0
+    } else {
+      0
+    },
+    tick => if ranking.meets(job, offset, tick) { loads.get(tick) else 0 } else { 0 },
+  )
+}
+
+// What a tick adds to the job's window by way of this phase.
+spec fn part_met(loads: [Int], job: Job, offset: Int, phase: Int, tick: Int) -> Int {
+  is_covered = windows.covers(offset, job.duration % job.period, job.period, phase)
+  if is_covered and phase_of(tick, job.period) == phase { loads.get(tick) else 0 } else { 0 }
+}
+
+// A job with no burst meets every tick, whatever its offset.
+proof fn steady_job_ties(loads: [Int], job: Job, offset: Int) {
+  require job.duration % job.period == 0
+  claim every other in offset..job.period { ranking.ranks_no_lower(loads, job, offset, other) }
+
+  prove every other in offset..job.period { ranking.ranks_no_lower(loads, job, offset, other) } by {
+    prove every tick in 0..loads.size {
+      ranking.meets(job, offset, tick) and ranking.meets(job, other, tick)
+    } by {
+      meets_in_burst(job, offset, tick)
+      meets_in_burst(job, other, tick)
+    }
+
+    prove ranking.highest_met(loads, job, offset) == ranking.highest_met(loads, job, other)
+    prove ranking.total_met(loads, job, offset) == ranking.total_met(loads, job, other)
   }
 }

@@ -30,8 +30,8 @@ spec fn meet_at(a: Job, a_offset: Int, b: Job, b_offset: Int, tick: Tick) -> Boo
 }
 
 // A job's permitted offsets are those from each of `firsts` to `spread` ticks after it, modulo its
-// period. These are i128s, since a sum of two may not fit in an Int.
-data Choices { firsts: List<i128>, spread: i128 }
+// period.
+data Choices { firsts: List<Int>, spread: Int }
 
 fn choices_of(job: Job) -> Choices {
   claim describes(result, job)
@@ -42,7 +42,7 @@ fn choices_of(job: Job) -> Choices {
       firsts: [first],
       spread: (last - first).floor_mod(job.period),
     }
-    :one_of(listed) => Choices { firsts: listed.map(offset => i128(offset)), spread: 0 }
+    :one_of(listed) => Choices { firsts: listed, spread: 0 }
     :fixed(offset) => Choices { firsts: [offset], spread: 0 }
   }
 }
@@ -52,8 +52,9 @@ internal fn shared_factor(a: Job, b: Job) -> Int { a.period.gcd(b.period) }
 internal fn can_stay_apart(a: Job, b: Job) -> Bool {
   claim result == are_separable(a, b)
 
-  ring = i128(shared_factor(a, b))
-  slack = ring - a.duration - b.duration
+  // The sums here are i128s, since they may not fit in an Int.
+  ring = shared_factor(a, b)
+  slack = i128(ring) - a.duration - b.duration
   if slack < 0 {
     proof long_runs_meet(a, b)
     return false
@@ -64,7 +65,7 @@ internal fn can_stay_apart(a: Job, b: Job) -> Bool {
   of_a = choices_of(a)
   of_b = choices_of(b)
   widest_gap = slack + of_a.spread + of_b.spread
-  starts = of_b.firsts.map(first => (first + of_b.spread) % ring).sorted()
+  starts = of_b.firsts.map(first => Int((i128(first) + of_b.spread) % ring)).sorted()
   proof separable_jobs_fit(a, of_a, b, of_b)
 
   for done, first in of_a.firsts {
@@ -74,7 +75,7 @@ internal fn can_stay_apart(a: Job, b: Job) -> Bool {
       }
     }
 
-    end = (first + a.duration) % ring
+    end = Int((i128(first) + a.duration) % ring)
     prove every b_first in of_b.firsts {
       ranges_fit(a, first, of_a.spread, b, b_first, of_b.spread)
         == (phase_of((b_first + of_b.spread) % ring - end, ring) <= widest_gap)
@@ -89,9 +90,9 @@ internal fn can_stay_apart(a: Job, b: Job) -> Bool {
 }
 
 // The distance round the ring from a tick to the next of these starts, which are in order.
-fn gap_to_next(starts: [i128], tick: i128, ring: i128) -> i128 {
-  proved require starts.size > 0, starts.is_sorted(), 0 <= tick < ring
-  proved require every start in starts { 0 <= start < ring }
+fn gap_to_next(starts: [Int], tick: Int, ring: Int) -> i128 {
+  require starts.size > 0, 0 <= tick < ring
+  proved require starts.sorted((a, b) => a < b), every start in starts { 0 <= start < ring }
   claim every start in starts { result <= phase_of(start - tick, ring) }
   claim any start in starts { result == phase_of(start - tick, ring) }
 
@@ -100,5 +101,5 @@ fn gap_to_next(starts: [i128], tick: i128, ring: i128) -> i128 {
   }
 
   next = starts.partition_point(start => start < tick)
-  if next < starts.size { starts[next] - tick } else { starts[0] + ring - tick }
+  if next < starts.size { i128(starts[next]) - tick } else { i128(starts[0]) + ring - tick }
 }

@@ -154,6 +154,21 @@ pub fn Job.permits(self, offset: Int) -> Bool {
   }
 }
 
+internal fn Job.earliest_offset(self) -> Int {
+  claim @permits(result) and every offset in 0..result { not @permits(offset) }
+
+  match @offsets {
+    :anywhere => 0
+    :between(first, last) => if first <= last { first } else { 0 }
+    :one_of(listed) => {
+      var earliest = listed[0]
+      for offset in listed { earliest = min(earliest, offset) }
+      earliest
+    }
+    :fixed(only) => only
+  }
+}
+
 // Says whether each offset in the period is permitted, without searching a list once for each.
 internal fn Job.permitted_table(self) -> List<Bool> {
   claim result.size == @period

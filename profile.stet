@@ -2,16 +2,20 @@
 
 part proofs/profile
 
-import ./job { Job, load_is_steady_plus_burst, runs_are_steady_plus_burst }
+import ./job { Job, Load, load_is_steady_plus_burst, runs_are_steady_plus_burst }
 import ./modular { phase_of }
 import ./ranking
 import ./windows
 
-internal type Profile { internal readonly loads: List<Int> } where loads.size >= 1
-  claim every load in @loads { load >= 0 }
+internal type Profile {
+  internal readonly loads: List<Int>,
+  // The load if every job ran at once. While it fits in an Int, so does the load at every tick.
+  internal readonly total_height: Load,
+} where loads.size >= 1
+  claim every load in @loads { 0 <= load <= @total_height }
 
 // Makes a profile with no load, and a cycle of one tick.
-internal fn Profile.new() -> Profile { Profile { loads: [0] } }
+internal fn Profile.new() -> Profile { Profile { loads: [0], total_height: 0 } }
 
 internal fn Profile.cycle(self) -> Int { @loads.size }
 
@@ -34,11 +38,14 @@ internal fn Profile.peak_tick(self) -> Int {
 // Describes the same loads over a longer cycle.
 internal fn Profile.stretch_to(edit self, cycle: Int) {
   require cycle >= 1, cycle % @cycle() == 0
-  claim @cycle() == cycle
+  claim @cycle() == cycle and @total_height == old @total_height
   claim every tick: Int { @load_at(tick) == (old self).load_at(tick) }
 
   spec before = @loads
-  if cycle > @cycle() { @loads = @loads.repeat(cycle / @cycle()) }
+  if cycle > @cycle() {
+    @loads = List.filled_by(cycle, tick => @loads[tick % @cycle()])
+  }
+
   prove every tick in 0..cycle { @loads[tick] == before[phase_of(tick, before.size)] }
   prove every tick: Int {
     @loads[phase_of(tick, cycle)] == before[phase_of(tick, before.size)]
@@ -49,7 +56,8 @@ internal fn Profile.stretch_to(edit self, cycle: Int) {
 
 internal fn Profile.add(edit self, job: Job, offset: Int) {
   require @cycle() % job.period == 0, 0 <= offset < job.period
-  claim @cycle() == (old self).cycle()
+  require job.height() <= Int.max_value() - @total_height
+  claim @cycle() == (old self).cycle() and @total_height == old @total_height + job.exact_height()
   claim every tick: Int {
     @load_at(tick) == (old self).load_at(tick) + job.exact_load(offset, tick)
   } by {
@@ -57,6 +65,7 @@ internal fn Profile.add(edit self, job: Job, offset: Int) {
     load_is_steady_plus_burst(job, offset, tick)
   }
 
+  @total_height += job.height()
   steady_load = job.steady_load()
   burst_length = job.burst_length()
   var since_start = (-offset).floor_mod(job.period)
@@ -85,8 +94,7 @@ internal fn Profile.best_offset(self, job: Job) -> Int {
   }
 
   if job.offsets is :fixed(offset) { return offset }
-  is_permitted = job.permitted_table()
-  first = is_permitted.find(true) else panic("a job has a permitted offset")
+  first = job.earliest_offset()
 
   // Without a burst, the job makes the same load at every offset.
   width = job.burst_length()
@@ -108,6 +116,7 @@ internal fn Profile.best_offset(self, job: Job) -> Int {
     window_has_total_met(@loads, job, phase_totals, offset)
   }
 
+  is_permitted = job.permitted_table()
   var best = first
   for offset in first + 1..job.period {
     invariant 0 <= best < offset and is_permitted[best]
@@ -155,11 +164,13 @@ fn Profile.highs_by_phase(self, period: Int) -> List<Int> {
 fn Profile.totals_by_phase(self, period: Int) -> List<i128> {
   require 1 <= period <= @cycle()
   claim result.size == period
+  claim (every total in result { total >= 0 }) and result.sum() <= i128.max_value()
   claim every phase, total in result { total == phase_total(@loads, period, phase, @loads.size) }
 
   var totals = List.filled(period, i128(0)), phase = 0
   for tick, load in @loads {
     invariant totals.size == period and phase == phase_of(tick, period)
+    invariant (every total in totals { total >= 0 }) and totals.sum() <= tick * Int.max_value()
     invariant every at in 0..period { totals[at] == phase_total(@loads, period, at, tick) }
 
     totals[phase] += load
@@ -171,6 +182,8 @@ fn Profile.totals_by_phase(self, period: Int) -> List<i128> {
 
 // This saves a division at every tick.
 fn next_phase(phase: Int, period: Int) -> Int {
+  require phase < period
+
   if phase + 1 == period { 0 } else { phase + 1 }
 }
 

@@ -1,7 +1,9 @@
 import ./job { Offsets }
 
+fn profile_of(loads: List<Int>) -> Profile { Profile { loads, total_height: loads.sum() } }
+
 test "stretching a profile repeats it" {
-  var profile = Profile { loads: [1, 5] }
+  var profile = profile_of([1, 5])
   profile.stretch_to(6)
   expect profile.loads == [1, 5, 1, 5, 1, 5]
   expect profile.load_at(each(-1, 7)) == 5
@@ -9,7 +11,7 @@ test "stretching a profile repeats it" {
 }
 
 test "a job adds its load in every period" {
-  var profile = Profile { loads: [1, 0, 0, 0, 0, 0] }
+  var profile = profile_of([1, 0, 0, 0, 0, 0])
   profile.add(Job("sync", period: 3, duration: 2, load: 4), 2)
   expect profile.loads == [5, 0, 4, 4, 0, 4]
   profile.add(Job("crawl", period: 2, duration: 3, load: 10), 1)
@@ -17,7 +19,7 @@ test "a job adds its load in every period" {
 }
 
 fn best_in(loads: List<Int>, period: Int, duration: Int, offsets: Offsets = :anywhere) -> Int {
-  Profile { loads }.best_offset(Job("sync", period, duration, offsets: offsets))
+  profile_of(loads).best_offset(Job("sync", period, duration, offsets: offsets))
 }
 
 test "a job steers clear of the high loads in all of its periods" {

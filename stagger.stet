@@ -3,6 +3,10 @@
 
 pub module
 
+// No call may stop or hang the caller's program. These cover the other modules too.
+must not panic
+must terminate
+
 import ./collisions
 import ./job as jobs
 import ./modular
@@ -100,8 +104,6 @@ pub type Schedule {
   pub readonly placements: List<Placement> = [],
   offsets_by_name: Map<Text, Int> = Map(),
   profile: Profile = Profile.new(),
-  // The load if every job ran at once. While it fits in an Int, so does the load at every tick.
-  total_height: Load = 0,
 }
   // Every job has an offset that it permits.
   claim every placed in @placements { placed.job.permits(placed.offset) }
@@ -116,7 +118,7 @@ pub type Schedule {
   claim @profile.cycle() <= @max_cycle
   claim every method { @max_cycle == old @max_cycle }
   // The total, the index and the profile all agree with the placements.
-  claim @total_height == @placements.sum(placed => placed.job.exact_height())
+  claim @profile.total_height == @placements.sum(placed => placed.job.exact_height())
   claim every placed in @placements { @offsets_by_name.get(placed.job.name) == placed.offset }
   claim every name, _ in @offsets_by_name {
     any placed in @placements { placed.job.name == name }
@@ -149,8 +151,9 @@ pub fn Schedule.add(edit self, take job: Job) -> Int fails Refusal {
   if @offsets_by_name.has(name) { fail Refusal { name, reason: :duplicate_name } }
   cycle = common_cycle(@cycle(), job.period, @max_cycle)
     else fail Refusal { name, reason: :cycle_too_long(@max_cycle) }
-  total_height = @total_height.checked_add(job.height())
-    else fail Refusal { name, reason: :total_load_too_large }
+  if job.height() > Int.max_value() - @profile.total_height {
+    fail Refusal { name, reason: :total_load_too_large }
+  }
 
   prove repeat_after(@placements, cycle) and cycle % job.period == 0
   @profile.stretch_to(cycle)
@@ -168,7 +171,6 @@ pub fn Schedule.add(edit self, take job: Job) -> Int fails Refusal {
   prove grown[..grown.size - 1] == @placements
   prove ends_with_best(grown)
   @profile.add(job, offset)
-  @total_height = total_height
   @offsets_by_name[name] = offset
   @placements.push(Placement { job, offset })
   offset
@@ -195,9 +197,7 @@ pub fn Schedule.add_all(edit self, batch: [Job]) -> List<Int> fails Refusal {
     every index, job in batch { @placements.has(Placement { job, offset: result[index] }) }
   }
 
-  var order = List.filled_by(batch.size, index => index)
-  order.sort_with((a, b) => batch[a].goes_before(batch[b]))
-
+  order = batch.sorted_indexes((a, b) => a.goes_before(b))
   var draft = copy self, offsets = List.filled(batch.size, 0)
   for done, index in order {
     invariant draft.placements.size == @placements.size + done and offsets.size == batch.size

@@ -78,6 +78,7 @@ internal spec fn total_of(ring: [i128], start: Int, width: Int) -> Int {
 // Returns the total of the window at each start.
 internal fn totals(ring: [i128], width: Int) -> List<i128> {
   require 1 <= width <= ring.size
+  proved require (every item in ring { item >= 0 }) and ring.sum() <= i128.max_value()
   claim result.size == ring.size
   claim every start, total in result { total == total_of(ring, start, width) }
 
@@ -89,6 +90,7 @@ internal fn totals(ring: [i128], width: Int) -> List<i128> {
 
     found[start] = total
     proof window_slides(ring, start, width, ring.size)
+    proof window_is_within_ring(ring, start + 1, width, ring.size)
     total += ring[(start + width) % ring.size] - ring[start]
   }
 

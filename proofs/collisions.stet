@@ -133,10 +133,10 @@ proof fn clear_offsets_fit(
 proof fn fitting_ranges_separate(
   a: Job,
   of_a: Choices,
-  a_first: i128,
+  a_first: Int,
   b: Job,
   of_b: Choices,
-  b_first: i128,
+  b_first: Int,
 ) {
   require describes(of_a, a), describes(of_b, b), of_a.firsts.has(a_first), of_b.firsts.has(b_first)
   require slack_of(a, b) >= 0, ranges_fit(a, a_first, of_a.spread, b, b_first, of_b.spread)

@@ -30,3 +30,11 @@ proof fn window_slides(ring: [i128], start: Int, width: Int, count: Int) {
 
   if count > 0 { window_slides(ring, start, width, count - 1) }
 }
+
+proof fn window_is_within_ring(ring: [i128], start: Int, width: Int, count: Int) {
+  require 0 <= count <= ring.size, every item in ring { item >= 0 }
+  claim 0 <= total_before(ring, start, width, count) <= ring[..count].sum()
+  decreases count
+
+  if count > 0 { window_is_within_ring(ring, start, width, count - 1) }
+}

@@ -13,6 +13,9 @@
 4. The peak is exact: the load reaches it and never goes over it, and the jobs that are named add up to it.
 5. A cycle that's over my limit is refused, and a refusal changes nothing.
 6. Two jobs are said to collide unavoidably just when no permitted offsets keep them apart.
+7. Of the offsets that I permitted, my job gets the one where it meets the lowest load, then the least in total, and then the earliest.
+8. Nothing that I do with valid jobs makes the package panic or hang.
+9. In a batch, the fixed jobs go in first and then the most demanding, however I listed them.
 
 ## Other rules
 - A job has always been repeating, so a run that crosses the end of the cycle also counts at tick 0.

@@ -258,8 +258,42 @@ internal fn Job.load_at(self, offset: Int, tick: Int) -> Load {
 // them. Then come the highest, and among those the ones that run for most of their time. Names
 // settle a tie, so that it doesn't matter how the batch was listed.
 internal fn Job.goes_before(self, other: Job) -> Bool {
+  claim result == @has_priority_over(other)
+
   (@is_movable(), -@height(), -i128(@duration) * other.period, @name[..])
     < (other.is_movable(), -other.height(), -i128(other.duration) * @period, other.name[..])
 }
 
 fn Job.is_movable(self) -> Bool { @offsets is not :fixed(_) }
+
+// The definition that the claims use for that order.
+pub spec fn Job.has_priority_over(self, other: Job) -> Bool {
+  if (@offsets is :fixed(_)) != (other.offsets is :fixed(_)) {
+    @offsets is :fixed(_)
+  } else if @exact_height() != other.exact_height() {
+    @exact_height() > other.exact_height()
+  } else if @runs_more_than(other) or other.runs_more_than(self) {
+    @runs_more_than(other)
+  } else {
+    @name < other.name
+  }
+}
+
+// Whether duration / period is the larger fraction.
+pub spec fn Job.runs_more_than(self, other: Job) -> Bool {
+  @duration * other.period > other.duration * @period
+}
+
+// A sort is only right if its comparison is an order.
+internal proof fn priority_is_an_order(a: Job, b: Job, c: Job) {
+  claim not (a.has_priority_over(b) and b.has_priority_over(a))
+  claim if a.has_priority_over(c) { a.has_priority_over(b) or b.has_priority_over(c) }
+
+  shares_are_ordered(a, b, c)
+  shares_are_ordered(b, c, a)
+  shares_are_ordered(c, a, b)
+}
+
+proof fn shares_are_ordered(a: Job, b: Job, c: Job) {
+  claim if a.runs_more_than(c) { a.runs_more_than(b) or b.runs_more_than(c) }
+}

@@ -7,6 +7,8 @@ pub module
 must not panic
 must terminate
 
+part proofs/batches
+
 import ./collisions
 import ./job as jobs
 import ./modular
@@ -197,10 +199,17 @@ pub fn Schedule.add_all(edit self, batch: [Job]) -> List<Int> fails Refusal {
     every index, job in batch { @placements.has(Placement { job, offset: result[index] }) }
   }
 
-  order = batch.sorted_indexes((a, b) => a.goes_before(b))
+  // What's added is the batch, and each job goes in before all those that it has priority over.
+  claim if succeeds {
+    is_queue_of(batch, @placements[(old @placements).size..].map(placed => placed.job))
+  }
+
+  order = placing_order(batch)
+  spec queue = order.map(index => batch[index])
   var draft = copy self, offsets = List.filled(batch.size, 0)
   for done, index in order {
     invariant draft.placements.size == @placements.size + done and offsets.size == batch.size
+    invariant every at in 0..done { draft.placements[@placements.size + at].job == queue[at] }
     invariant every placed in order[..done] {
       draft.placements.has(Placement { job: batch[placed], offset: offsets[placed] })
     }
@@ -208,8 +217,25 @@ pub fn Schedule.add_all(edit self, batch: [Job]) -> List<Int> fails Refusal {
     offsets[index] = draft.add(batch[index])
   }
 
+  prove draft.placements[@placements.size..].map(placed => placed.job) == queue
   self = draft
   offsets
+}
+
+pub spec fn is_queue_of(batch: [Job], queue: [Job]) -> Bool {
+  is_permutation(queue, batch) and queue.sorted((a, b) => a.has_priority_over(b))
+}
+
+// Returns the batch's indexes, in the order that its jobs are placed.
+fn placing_order(batch: [Job]) -> List<Int> {
+  claim result.size == batch.size and every index in result { 0 <= index < batch.size }
+  claim result.all_distinct(index => index) and every index in 0..batch.size { result.has(index) }
+  claim is_queue_of(batch, result.map(index => batch[index]))
+
+  proof priority_orders_batch(batch)
+  order = batch.sorted_indexes((a, b) => a.goes_before(b))
+  proof indexes_permute_batch(batch, order)
+  order
 }
 
 // Returns the least common multiple, or none if it's over the limit.

@@ -16,6 +16,7 @@
 7. Of the offsets that I permitted, my job gets the one where it meets the lowest load, then the least in total, and then the earliest.
 8. Nothing that I do with valid jobs makes the package panic or hang.
 9. In a batch, the fixed jobs go in first and then the most demanding, however I listed them.
+10. A job or a batch is refused only for a name that's taken, a cycle over my limit or loads that don't fit in an Int, and the job and the reason that I'm given are true.
 
 ## Other rules
 - A job has always been repeating, so a run that crosses the end of the cycle also counts at tick 0.

@@ -119,6 +119,8 @@ pub type Schedule {
   claim is_cycle_of(@placements, @profile.cycle())
   claim @profile.cycle() <= @max_cycle
   claim every method { @max_cycle == old @max_cycle }
+  // No two jobs share a name.
+  claim @placements.all_distinct(placed => placed.job.name)
   // The total, the index and the profile all agree with the placements.
   claim @profile.total_height == @placements.sum(placed => placed.job.exact_height())
   claim every placed in @placements { @offsets_by_name.get(placed.job.name) == placed.offset }
@@ -148,6 +150,7 @@ pub fn Schedule.add(edit self, take job: Job) -> Int fails Refusal {
 
   claim if succeeds { @offset_of((old job).name) == result }
   claim succeeds == (old self).accepts(old job)
+  claim if fails Refusal(refusal) { (old self).explains(refusal, [], old job) }
 
   name = job.name
   if @offsets_by_name.has(name) { fail Refusal { name, reason: :duplicate_name } }
@@ -174,17 +177,43 @@ pub fn Schedule.add(edit self, take job: Job) -> Int fails Refusal {
   prove ends_with_best(grown)
   @profile.add(job, offset)
   @offsets_by_name[name] = offset
+  proof distinct_push(@placements, Placement { job, offset }, placed => placed.job.name)
   @placements.push(Placement { job, offset })
   offset
 }
 
-// A job needs a name of its own, a common cycle within the limit, and a load that can be added up.
-pub spec fn Schedule.accepts(self, job: Job) -> Bool {
-  (every placed in @placements { placed.job.name != job.name })
-    and (any ticks in 1..=@max_cycle {
-      repeat_after(@placements, ticks) and ticks % job.period == 0
-    })
-    and @placements.sum(placed => placed.job.exact_height()) + job.exact_height() <= Int.max_value()
+pub spec fn Schedule.accepts(self, job: Job) -> Bool { @accepts_all([job]) }
+
+// Jobs need names of their own, a common cycle within the limit, and loads that can be added up.
+pub spec fn Schedule.accepts_all(self, batch: [Job]) -> Bool {
+  @has_names_for(batch) and @has_cycle_for(batch) and @has_room_for(batch)
+}
+
+pub spec fn Schedule.has_names_for(self, batch: [Job]) -> Bool {
+  batch.all_distinct(job => job.name) and every job in batch {
+    every placed in @placements { placed.job.name != job.name }
+  }
+}
+
+pub spec fn Schedule.has_cycle_for(self, batch: [Job]) -> Bool {
+  any ticks in 1..=@max_cycle {
+    repeat_after(@placements, ticks) and every job in batch { ticks % job.period == 0 }
+  }
+}
+
+pub spec fn Schedule.has_room_for(self, batch: [Job]) -> Bool {
+  @placements.sum(placed => placed.job.exact_height()) + batch.sum(job => job.exact_height())
+    <= Int.max_value()
+}
+
+// Whether the refusal names this job, and gives a true reason why it can't join the jobs `ahead` of
+// it, which would all have gone in.
+pub spec fn Schedule.explains(self, refusal: Refusal, ahead: [Job], job: Job) -> Bool {
+  refusal.name == job.name and @accepts_all(ahead) and match refusal.reason {
+    :duplicate_name => not @has_names_for(ahead + [job])
+    :cycle_too_long(limit) => limit == @max_cycle and not @has_cycle_for(ahead + [job])
+    :total_load_too_large => not @has_room_for(ahead + [job])
+  }
 }
 
 // Adds the jobs that are fixed, and then the others with the most demanding first. It returns their
@@ -199,6 +228,10 @@ pub fn Schedule.add_all(edit self, batch: [Job]) -> List<Int> fails Refusal {
     every index, job in batch { @placements.has(Placement { job, offset: result[index] }) }
   }
 
+  // It's refused just when it has to be, and the refusal is about the first job that can't go in.
+  claim succeeds == (old self).accepts_all(batch)
+  claim if fails Refusal(refusal) { (old self).explains_batch(refusal, batch) }
+
   // What's added is the batch, and each job goes in before all those that it has priority over.
   claim if succeeds {
     is_queue_of(batch, @placements[(old @placements).size..].map(placed => placed.job))
@@ -209,13 +242,21 @@ pub fn Schedule.add_all(edit self, batch: [Job]) -> List<Int> fails Refusal {
   var draft = copy self, offsets = List.filled(batch.size, 0)
   for done, index in order {
     invariant draft.placements.size == @placements.size + done and offsets.size == batch.size
-    invariant every at in 0..done { draft.placements[@placements.size + at].job == queue[at] }
+    invariant is_draft_of(self, draft, queue[..done]) and @accepts_all(queue[..done])
     invariant every placed in order[..done] {
       draft.placements.has(Placement { job: batch[placed], offset: offsets[placed] })
     }
 
-    offsets[index] = draft.add(batch[index])
+    proof draft_stands_for_queue(self, draft, queue[..done], batch[index])
+    offsets[index] = draft.add(batch[index]) catch refusal {
+      proof refusal_holds_for_batch(self, batch, queue, done, refusal)
+      fail refusal
+    }
+
+    prove queue[..done + 1] == queue[..done] + [batch[index]]
   }
+
+  proof order_does_not_decide(self, batch, queue)
 
   prove draft.placements[@placements.size..].map(placed => placed.job) == queue
   self = draft
@@ -224,6 +265,12 @@ pub fn Schedule.add_all(edit self, batch: [Job]) -> List<Int> fails Refusal {
 
 pub spec fn is_queue_of(batch: [Job], queue: [Job]) -> Bool {
   is_permutation(queue, batch) and queue.sorted((a, b) => a.has_priority_over(b))
+}
+
+pub spec fn Schedule.explains_batch(self, refusal: Refusal, batch: [Job]) -> Bool {
+  any queue: List<Job> {
+    is_queue_of(batch, queue) and any at, job in queue { @explains(refusal, queue[..at], job) }
+  }
 }
 
 // Returns the batch's indexes, in the order that its jobs are placed.

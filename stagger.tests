@@ -97,3 +97,27 @@ test "a batch with one refused job adds nothing" {
   expect schedule.add_all([]).is_empty()
   expect schedule == before
 }
+
+test "a refused batch names the first job, in order of demand, that can't go in" {
+  var schedule = Schedule.new(max_cycle: 20)
+  _ = schedule.add(Job("first", period: 2, duration: 1))
+
+  // Each of these pairs is refused, though either job would go in alone.
+  (heavy, light, reason) = each(
+    (Job("heavy", 7, 1, load: 2), Job("light", 5, 1), Reason.cycle_too_long(20)),
+    (
+      Job("heavy", 2, 1, load: Int.max_value() - 1),
+      Job("light", 2, 1),
+      Reason.total_load_too_large,
+    ),
+  )
+
+  batch = each([heavy, light], [light, heavy])
+  expect schedule.add_all(batch) fails Refusal { name: "light", reason }
+  expect schedule.add_all([light, Job("first", 2, 1, load: 9)]) fails Refusal {
+    name: "first",
+    reason: :duplicate_name,
+  }
+
+  expect schedule.add_all([each(heavy, light)]) succeeds
+}

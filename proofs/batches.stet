@@ -45,3 +45,63 @@ proof fn distinct_items_count_once(items: [Int], item: Int) {
     count_of_last(items, item)
   }
 }
+
+// Whether the draft is the schedule with these jobs added.
+spec fn is_draft_of(schedule: Schedule, draft: Schedule, added: [Job]) -> Bool {
+  draft.max_cycle == schedule.max_cycle
+    and schedule.placements.is_prefix_of(draft.placements)
+    and draft.placements.size == schedule.placements.size + added.size
+    and every at, job in added { draft.placements[schedule.placements.size + at].job == job }
+}
+
+proof fn draft_stands_for_queue(schedule: Schedule, draft: Schedule, ahead: [Job], job: Job) {
+  require is_draft_of(schedule, draft, ahead), schedule.has_names_for(ahead)
+  claim draft.has_names_for([job]) == schedule.has_names_for(ahead + [job])
+  claim draft.has_cycle_for([job]) == schedule.has_cycle_for(ahead + [job])
+  claim draft.has_room_for([job]) == schedule.has_room_for(ahead + [job])
+
+  spec added = draft.placements[schedule.placements.size..]
+  prove draft.placements == schedule.placements + added
+  prove added.map(placed => placed.job) == ahead
+  prove added.sum(placed => placed.job.exact_height()) == ahead.sum(one => one.exact_height())
+  prove every ticks in 1..=schedule.max_cycle {
+    repeat_after(draft.placements, ticks)
+      == (repeat_after(schedule.placements, ticks)
+        and every one in ahead { ticks % one.period == 0 })
+  }
+}
+
+proof fn order_does_not_decide(schedule: Schedule, batch: [Job], queue: [Job]) {
+  require is_permutation(queue, batch)
+  claim schedule.accepts_all(queue) == schedule.accepts_all(batch)
+
+  permutation_distinct(queue, batch, job => job.name)
+  permutation_sum(queue, batch, job => job.exact_height())
+  permutation_has_same_items(queue, batch)
+  permutation_has_same_items(batch, queue)
+}
+
+proof fn fewer_jobs_are_accepted(schedule: Schedule, queue: [Job], count: Int) {
+  require 0 <= count <= queue.size
+  claim if schedule.accepts_all(queue) { schedule.accepts_all(queue[..count]) }
+
+  prove every job in queue { job.exact_height() >= 0 }
+  prove queue[..count].sum(job => job.exact_height()) <= queue.sum(job => job.exact_height())
+}
+
+proof fn refusal_holds_for_batch(
+  schedule: Schedule,
+  batch: [Job],
+  queue: List<Job>,
+  at: Int,
+  refusal: Refusal,
+) {
+  require is_queue_of(batch, queue), 0 <= at < queue.size <= 1 << 48
+  require schedule.explains(refusal, queue[..at], queue[at])
+  claim schedule.explains_batch(refusal, batch) and not schedule.accepts_all(batch)
+
+  prove queue[..at + 1] == queue[..at] + [queue[at]]
+
+  fewer_jobs_are_accepted(schedule, queue, at + 1)
+  order_does_not_decide(schedule, batch, queue)
+}

@@ -5,6 +5,7 @@
 - **How does an existing job come back after a restart?** The caller gives it a `:fixed` offset. Such jobs go in ahead of even the most demanding ones, since a job that went before them couldn't steer clear of them.
 - **How long a cycle is "too long"?** More than 10,000,000 ticks, unless the caller chooses another limit.
 - **May a run last longer than its period?** Yes. Its runs then overlap and their loads add up. No run is taken to be skipped or queued.
+- **What if two jobs that are checked for collisions share a name?** They're judged as two jobs, so a name can be paired with itself, and two entries can read alike. Dropping one would hide a real collision. A schedule refuses the second of them.
 
 ## Rules that must always hold
 1. Adding a job never moves a job that I already have.
@@ -12,7 +13,7 @@
 3. No other permitted offset would have given a lower peak, with the jobs that were placed before mine.
 4. The peak is exact: the load reaches it and never goes over it, and the jobs that are named add up to it.
 5. A cycle that's over my limit is refused, and a refusal changes nothing.
-6. Two jobs are said to collide unavoidably just when no permitted offsets keep them apart.
+6. Two jobs are said to collide unavoidably just when no permitted offsets keep them apart, and each such pair is listed once.
 7. Of the offsets that I permitted, my job gets the one where it meets the lowest load, then the least in total, and then the earliest.
 8. Nothing that I do with valid jobs makes the package panic or hang.
 9. In a batch, the fixed jobs go in first and then the most demanding, however I listed them.

@@ -354,9 +354,11 @@ pub fn Schedule.peak(self) -> Peak {
 // would have to fit side by side in that many ticks.
 pub data Collision { first: Text, second: Text, shared_factor: Int }
 
-// Returns every such pair, in the order that the jobs are listed. It doesn't examine their cycle,
-// so that may be of any length.
+// Returns every such pair once, in the order that the jobs are listed. It doesn't examine their
+// cycle, so that may be of any length. Jobs that share a name are still judged as separate jobs.
 pub fn unavoidable_collisions(batch: [Job]) -> List<Collision> {
+  claim result == collisions_of_first(batch.size, batch)
+
   claim every pair in result {
     any j in 0..batch.size {
       any i in 0..j {
@@ -371,7 +373,12 @@ pub fn unavoidable_collisions(batch: [Job]) -> List<Collision> {
 
   var found = List<Collision>()
   for index, first in batch {
+    invariant found == collisions_of_first(index, batch)
+
     for later in index + 1..batch.size {
+      invariant found
+        == collisions_of_first(index, batch) + collisions_with(first, batch[index + 1..later])
+
       second = batch[later]
       if collisions.can_stay_apart(first, second) { continue }
       shared_factor = collisions.shared_factor(first, second)
@@ -380,6 +387,22 @@ pub fn unavoidable_collisions(batch: [Job]) -> List<Collision> {
   }
 
   found
+}
+
+// The collisions that each of the first `count` jobs has with those that are listed after it.
+pub spec fn collisions_of_first(count: Int, batch: [Job]) -> [Collision] {
+  require 0 <= count <= batch.size
+
+  if count == 0 { return [] }
+  collisions_of_first(count - 1, batch) + collisions_with(batch[count - 1], batch[count..])
+}
+
+pub spec fn collisions_with(first: Job, others: [Job]) -> [Collision] {
+  others.filter(second => not collisions.are_separable(first, second)).map(second => Collision {
+    first: first.name,
+    second: second.name,
+    shared_factor: first.period.gcd(second.period),
+  })
 }
 
 // Whether the two jobs can be kept apart, or else are reported.

@@ -26,6 +26,23 @@ test "each colliding pair is listed once, with its shared factor" {
   ]
 }
 
+test "jobs that share a name are judged as separate jobs" {
+  // The two named "a" stay apart from each other, and each meets "b".
+  jobs = [Job("a", 30, 5), Job("b", 7, 1), Job("a", 30, 5)]
+  expect unavoidable_collisions(jobs) == [
+    Collision { first: "a", second: "b", shared_factor: 1 },
+    Collision { first: "b", second: "a", shared_factor: 1 },
+  ]
+
+  // A job that's listed twice can meet its twin, and then each of them has its own entries.
+  twin = Job("a", 4, 3)
+  expect unavoidable_collisions([twin, twin, Job("b", 6, 1)]) == [
+    Collision { first: "a", second: "a", shared_factor: 4 },
+    Collision { first: "a", second: "b", shared_factor: 2 },
+    Collision { first: "a", second: "b", shared_factor: 2 },
+  ]
+}
+
 test "the pairs that are listed are those that meet at all their offsets" (drawn: DrawnJobs) {
   jobs = named(drawn, "job")
   var expected = List<(Text, Text)>()

@@ -307,10 +307,22 @@ fn common_cycle(cycle: Ticks, period: Ticks, limit: CycleLimit) -> Int? {
   if common <= limit { common } else { none }
 }
 
-pub fn Schedule.offset_of(self, name: Str) -> Int? { @offsets_by_name.get(name) }
+pub fn Schedule.offset_of(self, name: Str) -> Int? {
+  claim if result is some(offset) {
+    any placed in @placements { placed.job.name == name and placed.offset == offset }
+  } else {
+    every placed in @placements { placed.job.name != name }
+  }
+
+  @offsets_by_name.get(name)
+}
 
 // The number of ticks after which all the jobs repeat together.
-pub fn Schedule.cycle(self) -> Int { @profile.cycle() }
+pub fn Schedule.cycle(self) -> Int {
+  claim is_cycle_of(@placements, result) and result <= @max_cycle
+
+  @profile.cycle()
+}
 
 // The combined load at any tick, in this cycle or another.
 pub fn Schedule.load_at(self, tick: Int) -> Int {
@@ -339,14 +351,24 @@ pub fn Schedule.peak(self) -> Peak {
       or any share in result.jobs { share.name == placed.job.name }
   }
 
+  // Each is named once, in the order that they were placed.
+  claim result.jobs.map(share => share.name) == names_with_load(@placements, result.tick)
+
   tick = @profile.peak_tick()
   var shares = List<Share>()
-  for placed in @placements {
+  for done, placed in @placements {
+    invariant shares.map(share => share.name) == names_with_load(@placements[..done], tick)
+
     load = placed.job.load_at(placed.offset, tick)
     if load > 0 { shares.push(Share { name: placed.job.name, load }) }
   }
 
   Peak { load: @load_at(tick), tick, jobs: shares }
+}
+
+pub spec fn names_with_load(placements: [Placement], tick: Int) -> [Text] {
+  loaded = placements.filter(placed => placed.job.exact_load(placed.offset, tick) > 0)
+  loaded.map(placed => placed.job.name)
 }
 
 // Two jobs that will sometimes run together, whichever of their permitted offsets they get.

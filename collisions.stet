@@ -96,10 +96,6 @@ fn gap_to_next(starts: [Int], tick: Int, ring: Int) -> i128 {
   claim every start in starts { result <= phase_of(start - tick, ring) }
   claim any start in starts { result == phase_of(start - tick, ring) }
 
-  prove every start in starts {
-    phase_of(start - tick, ring) == if start >= tick { start - tick } else { start - tick + ring }
-  }
-
   next = starts.partition_point(start => start < tick)
   if next < starts.size { i128(starts[next]) - tick } else { i128(starts[0]) + ring - tick }
 }

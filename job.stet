@@ -203,9 +203,6 @@ pub proof fn counts_runs_under_way(job: Job, offset: Int, tick: Int, lap: Int) {
 pub proof fn height_is_highest_load(job: Job, offset: Int, tick: Int) {
   claim 0 <= job.exact_load(offset, tick) <= job.exact_height()
   claim job.exact_load(offset, offset) == job.exact_height()
-
-  load_is_steady_plus_burst(job, offset, tick)
-  load_is_steady_plus_burst(job, offset, offset)
 }
 
 // A job's load is a steady part, with a burst of `load` on top for the first few ticks of each
@@ -229,12 +226,6 @@ internal proof fn load_is_steady_plus_burst(job: Job, offset: Int, tick: Int) {
 internal proof fn runs_are_steady_plus_burst(job: Job, offset: Int, tick: Int) {
   claim job.runs_at(offset, tick)
     == job.duration / job.period + if job.is_bursting(offset, tick) { 1 } else { 0 }
-
-  spec lap = lap_of(tick - offset, job.period) - job.duration / job.period
-  spec phase = phase_of(tick - offset, job.period) - job.duration % job.period
-  if phase < 0 {
-    modular.splits_one_way(tick - offset - job.duration, job.period, lap - 1, phase + job.period)
-  }
 }
 
 internal fn Job.height(self) -> Load {
@@ -288,12 +279,4 @@ pub spec fn Job.runs_more_than(self, other: Job) -> Bool {
 internal proof fn priority_is_an_order(a: Job, b: Job, c: Job) {
   claim not (a.has_priority_over(b) and b.has_priority_over(a))
   claim if a.has_priority_over(c) { a.has_priority_over(b) or b.has_priority_over(c) }
-
-  shares_are_ordered(a, b, c)
-  shares_are_ordered(b, c, a)
-  shares_are_ordered(c, a, b)
-}
-
-proof fn shares_are_ordered(a: Job, b: Job, c: Job) {
-  claim if a.runs_more_than(c) { a.runs_more_than(b) or b.runs_more_than(c) }
 }

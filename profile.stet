@@ -2,7 +2,7 @@
 
 part proofs/profile
 
-import ./job { Job, Load, load_is_steady_plus_burst, runs_are_steady_plus_burst }
+import ./job { Job, Load, load_is_steady_plus_burst }
 import ./modular { phase_of }
 import ./ranking
 import ./windows
@@ -41,16 +41,8 @@ internal fn Profile.stretch_to(edit self, cycle: Int) {
   claim @cycle() == cycle and @total_height == old @total_height
   claim every tick: Int { @load_at(tick) == (old self).load_at(tick) }
 
-  spec before = @loads
   if cycle > @cycle() {
     @loads = List.filled_by(cycle, tick => @loads[tick % @cycle()])
-  }
-
-  prove every tick in 0..cycle { @loads[tick] == before[phase_of(tick, before.size)] }
-  prove every tick: Int {
-    @loads[phase_of(tick, cycle)] == before[phase_of(tick, before.size)]
-  } by {
-    modular.whole_cycles_keep_phase(tick, 0, cycle, before.size)
   }
 }
 

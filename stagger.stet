@@ -252,8 +252,6 @@ pub fn Schedule.add_all(edit self, batch: [Job]) -> List<Int> fails Refusal {
       proof refusal_holds_for_batch(self, batch, queue, done, refusal)
       fail refusal
     }
-
-    prove queue[..done + 1] == queue[..done] + [batch[index]]
   }
 
   proof order_does_not_decide(self, batch, queue)
@@ -279,7 +277,6 @@ fn placing_order(batch: [Job]) -> List<Int> {
   claim result.all_distinct(index => index) and every index in 0..batch.size { result.has(index) }
   claim is_queue_of(batch, result.map(index => batch[index]))
 
-  proof priority_orders_batch(batch)
   order = batch.sorted_indexes((a, b) => a.goes_before(b))
   proof indexes_permute_batch(batch, order)
   order

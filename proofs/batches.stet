@@ -2,20 +2,6 @@
 
 part of stagger
 
-proof fn priority_orders_batch(batch: [Job]) {
-  claim is_strict_weak_order(batch, (a, b) => a.has_priority_over(b))
-
-  prove every a in batch {
-    every b in batch {
-      every c in batch {
-        not a.has_priority_over(c) or a.has_priority_over(b) or b.has_priority_over(c)
-      }
-    }
-  } by {
-    jobs.priority_is_an_order(a, b, c)
-  }
-}
-
 proof fn indexes_permute_batch(batch: [Job], order: [Int]) {
   require order.all_distinct(index => index), every index in order { 0 <= index < batch.size }
   require every index in 0..batch.size { order.has(index) }
@@ -29,8 +15,6 @@ proof fn indexes_permute_batch(batch: [Job], order: [Int]) {
     }
 
     prove is_permutation(order, indexes)
-    permutation_map(order, indexes, index => batch.get(index) else batch[0])
-    prove indexes.map(index => batch.get(index) else batch[0]) == batch
     prove order.map(index => batch.get(index) else batch[0]) == order.map(index => batch[index])
   }
 }
@@ -40,10 +24,7 @@ proof fn distinct_items_count_once(items: [Int], item: Int) {
   claim items.count_of(item) == if items.has(item) { 1 } else { 0 }
   decreases items.size
 
-  if items.size > 0 {
-    distinct_items_count_once(items[..items.size - 1], item)
-    count_of_last(items, item)
-  }
+  if items.size > 0 { distinct_items_count_once(items[..items.size - 1], item) }
 }
 
 // Whether the draft is the schedule with these jobs added.
@@ -63,12 +44,6 @@ proof fn draft_stands_for_queue(schedule: Schedule, draft: Schedule, ahead: [Job
   spec added = draft.placements[schedule.placements.size..]
   prove draft.placements == schedule.placements + added
   prove added.map(placed => placed.job) == ahead
-  prove added.sum(placed => placed.job.exact_height()) == ahead.sum(one => one.exact_height())
-  prove every ticks in 1..=schedule.max_cycle {
-    repeat_after(draft.placements, ticks)
-      == (repeat_after(schedule.placements, ticks)
-        and every one in ahead { ticks % one.period == 0 })
-  }
 }
 
 proof fn order_does_not_decide(schedule: Schedule, batch: [Job], queue: [Job]) {
@@ -76,9 +51,6 @@ proof fn order_does_not_decide(schedule: Schedule, batch: [Job], queue: [Job]) {
   claim schedule.accepts_all(queue) == schedule.accepts_all(batch)
 
   permutation_distinct(queue, batch, job => job.name)
-  permutation_sum(queue, batch, job => job.exact_height())
-  permutation_has_same_items(queue, batch)
-  permutation_has_same_items(batch, queue)
 }
 
 proof fn fewer_jobs_are_accepted(schedule: Schedule, queue: [Job], count: Int) {
@@ -86,7 +58,6 @@ proof fn fewer_jobs_are_accepted(schedule: Schedule, queue: [Job], count: Int) {
   claim if schedule.accepts_all(queue) { schedule.accepts_all(queue[..count]) }
 
   prove every job in queue { job.exact_height() >= 0 }
-  prove queue[..count].sum(job => job.exact_height()) <= queue.sum(job => job.exact_height())
 }
 
 proof fn refusal_holds_for_batch(
@@ -99,8 +70,6 @@ proof fn refusal_holds_for_batch(
   require is_queue_of(batch, queue), 0 <= at < queue.size <= 1 << 48
   require schedule.explains(refusal, queue[..at], queue[at])
   claim schedule.explains_batch(refusal, batch) and not schedule.accepts_all(batch)
-
-  prove queue[..at + 1] == queue[..at] + [queue[at]]
 
   fewer_jobs_are_accepted(schedule, queue, at + 1)
   order_does_not_decide(schedule, batch, queue)

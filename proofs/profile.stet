@@ -71,8 +71,6 @@ proof fn lower_burst_is_no_worse(profile: Profile, job: Job, offset: Int, other:
 proof fn meets_in_burst(job: Job, offset: Int, tick: Int) {
   claim ranking.meets(job, offset, tick)
     == (job.duration % job.period == 0 or job.is_bursting(offset, tick))
-
-  runs_are_steady_plus_burst(job, offset, tick)
 }
 
 proof fn window_has_highest_met(profile: Profile, job: Job, highs: [Int], offset: Int, high: Int) {
@@ -87,8 +85,6 @@ proof fn window_has_highest_met(profile: Profile, job: Job, highs: [Int], offset
   } by {
     meets_in_burst(job, offset, tick)
   }
-
-  prove every tick in 0..profile.loads.size { profile.load_at(tick) == profile.loads[tick] }
 }
 
 // The total load at those of the first `count` ticks that have this phase.
@@ -160,10 +156,8 @@ proof fn steady_job_ties(loads: [Int], job: Job, offset: Int) {
       ranking.meets(job, offset, tick) and ranking.meets(job, other, tick)
     } by {
       meets_in_burst(job, offset, tick)
-      meets_in_burst(job, other, tick)
     }
 
-    prove ranking.highest_met(loads, job, offset) == ranking.highest_met(loads, job, other)
     prove ranking.total_met(loads, job, offset) == ranking.total_met(loads, job, other)
   }
 }

@@ -5,6 +5,7 @@
 - **How does an existing job come back after a restart?** The caller gives it a `:fixed` offset. Such jobs go in ahead of even the most demanding ones, since a job that went before them couldn't steer clear of them.
 - **How long a cycle is "too long"?** More than 10,000,000 ticks, unless the caller chooses another limit.
 - **May a run last longer than its period?** Yes. Its runs then overlap and their loads add up. No run is taken to be skipped or queued.
+- **Which load does a job "meet" when its runs overlap?** It's always running, so just the ticks at which it has the most runs count. That only settles the choice among offsets that give the same peak.
 - **What if two jobs that are checked for collisions share a name?** They're judged as two jobs, so a name can be paired with itself, and two entries can read alike. Dropping one would hide a real collision. A schedule refuses the second of them.
 
 ## Rules that must always hold
@@ -15,7 +16,7 @@
 5. A cycle that's over my limit is refused, and a refusal changes nothing.
 6. Two jobs are said to collide unavoidably just when no permitted offsets keep them apart, and each such pair is listed once.
 7. Of the offsets that I permitted, my job gets the one where it meets the lowest load, then the least in total, and then the earliest.
-8. Nothing that I do with valid jobs makes the package panic or hang.
+8. No job makes the package panic or hang. `Job(…)` accepts just the valid ones.
 9. In a batch, the fixed jobs go in first and then the most demanding, however I listed them.
 10. A job or a batch is refused only for a name that's taken, a cycle over my limit or loads that don't fit in an Int, and the job and the reason that I'm given are true.
 

@@ -50,26 +50,39 @@ It fails with `InvalidJob` if the period or the duration is under 1, the load is
 | `peak()` | The highest `load`, the first `tick` that has it, and the `jobs` that make it up there, each with its `name` and `load`. |
 | `offset_of(name)`, `placements` | One job's offset, or every job with its offset. |
 | `cycle()`, `load_at(tick)` | The length of the common cycle, and the combined load at any tick. |
-| `stagger.unavoidable_collisions(jobs)` | The pairs that will sometimes run together whichever permitted offsets they get, each with its periods' `shared_factor`. It needs no schedule, and the cycle may be of any length. |
+| `stagger.unavoidable_collisions(jobs)` | The pairs that will sometimes run together whichever permitted offsets they get, each with its periods' `shared_factor`. It needs no schedule, and the cycle may be of any length. Jobs that share a name are judged as separate jobs, so give each its own if you need to tell the pairs apart. |
 
-`add` and `add_all` fail with `Refusal` if a name is taken, the common cycle would be over `max_cycle`, or all the loads together wouldn't fit in an Int.
+`add` and `add_all` fail with `Refusal` if a name is taken, the common cycle would be over `max_cycle`, or all the loads together wouldn't fit in an Int. A batch's refusal names the first job, in the order of placing, that can't go in.
 
-- **Which offset.** A job takes the permitted offset at which its runs meet the lowest load. That gives the lowest peak, and still spreads jobs out below a peak that's elsewhere. A tie goes to the offset that meets the least load in total, and then to the earliest.
+- **Which offset.** A job takes the permitted offset at which its runs meet the lowest load. That gives the lowest peak, and still spreads jobs out below a peak that's elsewhere. A tie goes to the offset that meets the least load in total, and then to the earliest, counting from 0. If a job's runs overlap then it's always running, so just the ticks with the most runs count.
 - **Which order.** `add_all` places the fixed jobs, and then the others with the highest load first. A tie goes to the job that runs for more of its period, and then by name, so the order of your list doesn't matter.
 - **One job at a time.** Each choice is the best given the jobs before it. Moving those might give a lower peak still, and jobs that could each avoid the others may still end up meeting.
 - **After a restart,** or to drop a job, make a new schedule, and give each job that stays its saved offset as `:fixed(offset)`.
 - **Cost.** Adding a job takes time in proportion to the cycle. A thousand jobs over a week of seconds take about 4 seconds. A schedule keeps 8 bytes for each tick of the cycle, and a search briefly needs up to about 50 more for each tick of the job's period. Finding collisions looks at every pair of jobs.
 
 ## What's proved
-These hold for every call that returns.
+- No call panics or runs forever, whatever jobs you give it.
+- `Job(…)` accepts just the valid jobs, and the flaw that it names is one that the job has.
 - Adding jobs never moves or drops another, and a refused job or batch changes nothing.
 - Every job's offset is one that it permits, and no other permitted offset would have given a lower peak with the jobs placed before it.
-- The load reaches the reported peak at the reported tick, and never goes over it. The jobs that are named are those that make load there, and their shares add up to the peak. `load_at` is exact too.
-- The cycle is the least common multiple of the periods, and is never over your limit. `add` refuses a job in just the three cases above.
-- A pair is reported as a collision just when no permitted offsets keep the two apart.
+- That offset is the one that meets the lowest load, then the least in total, and then is the earliest.
+- `add_all` adds just the jobs that you listed, in the order under "Which order", and returns each one's own offset.
+- A job or a batch is refused in just the three cases above. The refusal names the first job that can't go in, and its reason is true of that job.
+- The load first reaches the reported peak at the reported tick, and never goes over it. The jobs that are named are those that make load there, once each and in the order that they were placed, and their shares add up to the peak. `load_at` and `offset_of` are exact too.
+- The cycle is the least common multiple of the periods, and is never over your limit.
+- A pair is reported as a collision just when no permitted offsets keep the two apart. Each such pair of your list is reported once, in the list's order, even if names repeat.
+
+## Where the proofs stop
+- They don't limit time or memory. With a high `max_cycle`, a long cycle can use up a machine's memory (see "Cost").
+- A `max_cycle` outside its range is checked at run time in your own code, and panics there. For a number from outside, use `stagger.CycleLimit.of(n)`, which gives none instead.
+- They cover each job's choice, and don't say that a whole batch has the lowest possible peak.
+- If several flaws or reasons are true at once, they don't say which one you get.
+- They take Stet's standard library on trust, including its sort.
 
 ## What's only tested
-- The order in which a batch is placed, that a good batch is accepted, and the choice among offsets that give the same peak.
-- Which jobs are invalid, which reason a failure gives, and the order of the collisions and of the peak's jobs.
+- The wording of the messages, for one flaw and one refusal.
+- Two rules that compare separate calls: that a batch gives the same offsets when it's listed in reverse, and that a schedule comes back from its saved offsets.
+- That the package copes with a cycle of 10,000,000 ticks, 60,000 jobs and lists of 500,000 offsets.
+- That a program which says `must not panic` can add the package and make every call.
 
-The tests also compare the package with a model that plays every run out tick by tick, and run it on a cycle of 10,000,000 ticks. That no sum overflows and no index is out of range is partly checked at run time.
+The tests also compare the package with a model that plays every run out tick by tick. They draw busy jobs with periods of up to 6 ticks, and jobs with short runs and periods of up to 360.

@@ -1,6 +1,7 @@
 // What the calls ask of the heap. Unlike their time, it's the same on every run.
 import sim
 import stagger { Job, Refusal, Schedule }
+import ./plain { DrawnJobs, horizon, named }
 
 test "a small batch doesn't pay for the jobs that are already placed" {
   var schedule = Schedule.new()
@@ -17,4 +18,57 @@ test "a batch whose cycle is too long is refused before any of it is examined" {
   })
 
   expect bytes < 10_000
+}
+
+// This covers a job's own records, and the growth of the lists and maps that hold them.
+const bytes_per_job = 2_000
+
+// A search asks for a little more than it holds at any one time.
+const bytes_per_tick_searched = 65
+
+type Adding = one_by_one | in_batches_of_one | in_batches
+
+test "each job pays for its own period and the cycle, however the jobs arrive" (
+  drawn: DrawnJobs,
+  adding: Adding,
+) {
+  jobs = named(drawn, "job")
+  batches = List.filled_by(12, round => {
+    jobs.map(job => Job("{job.name}, {round}", job.period, job.duration, job.load, job.offsets))
+  })
+
+  var schedule = Schedule.new()
+  bytes = sim.bytes_allocated(() => {
+    for batch in batches {
+      match adding {
+        :one_by_one => for job in batch { _ = schedule.add(job) }
+        :in_batches_of_one => for job in batch { _ = schedule.add_all([job]) }
+        :in_batches => _ = schedule.add_all(batch)
+      }
+    }
+  })
+
+  // The cycle at least doubles when it grows, so the earlier profiles add up to less than the last.
+  for_cycle = 2 * 8 * schedule.cycle()
+  for_batch = jobs.sum(job => bytes_per_job + bytes_per_tick_searched * job.period)
+  expect bytes <= for_cycle + batches.size * for_batch
+}
+
+test "a refusal only pays for the jobs that were offered" (earlier: DrawnJobs, later: DrawnJobs) {
+  var schedule = Schedule.new(max_cycle: 10 * horizon)
+  _ = schedule.add_all(named(earlier, "earlier") + [Job("taken", horizon, 1)])
+
+  // There's one for each reason, and each would make the cycle longer.
+  refused = each(
+    Job("taken", 10 * horizon, 1, load: 0),
+    Job("odd", 11 * horizon, 1, load: 0),
+    Job("heavy", 10 * horizon, 1, load: Int.max_value()),
+  )
+
+  alone = sim.bytes_allocated(() => { expect schedule.add(refused) fails Refusal { .. } })
+  expect alone <= bytes_per_job
+
+  batch = named(later, "later") + [refused]
+  together = sim.bytes_allocated(() => { expect schedule.add_all(batch) fails Refusal { .. } })
+  expect together <= bytes_per_job * batch.size
 }

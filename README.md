@@ -58,7 +58,7 @@ It fails with `InvalidJob` if the period or the duration is under 1, the load is
 - **Which order.** `add_all` places the fixed jobs, and then the others with the highest load first. A tie goes to the job that runs for more of its period, and then by name, so the order of your list doesn't matter.
 - **One job at a time.** Each choice is the best given the jobs before it. Moving those might give a lower peak still, and jobs that could each avoid the others may still end up meeting.
 - **After a restart,** or to drop a job, make a new schedule, and give each job that stays its saved offset as `:fixed(offset)`.
-- **Cost.** Adding a job takes time in proportion to the cycle. A thousand jobs over a week of seconds take about 4 seconds. A schedule keeps 8 bytes for each tick of the cycle, and a search briefly needs up to about 50 more for each tick of the job's period. Finding collisions looks at every pair of jobs.
+- **Cost.** Adding a job takes time in proportion to the cycle, alone or in a batch, and a refusal comes before any job is placed. A thousand jobs over a week of seconds take about 4 seconds. A schedule keeps 8 bytes for each tick of the cycle, and a search briefly needs up to about 50 more for each tick of the job's period. Finding collisions looks at every pair of jobs.
 
 ## What's proved
 - No call panics or runs forever, whatever jobs you give it.
@@ -83,6 +83,7 @@ It fails with `InvalidJob` if the period or the duration is under 1, the load is
 - The wording of the messages, for one flaw and one refusal.
 - Two rules that compare separate calls: that a batch gives the same offsets when it's listed in reverse, and that a schedule comes back from its saved offsets.
 - That the package copes with a cycle of 10,000,000 ticks, 60,000 jobs and lists of 500,000 offsets.
+- That adding jobs only allocates for the cycle and the new jobs, and a refusal only for the jobs that were offered.
 - That a program which says `must not panic` can add the package and make every call.
 
 The tests also compare the package with a model that plays every run out tick by tick. They draw busy jobs with periods of up to 6 ticks, and jobs with short runs and periods of up to 360.

@@ -152,14 +152,7 @@ pub fn Schedule.add(edit self, take job: Job) -> Int fails Refusal {
   claim succeeds == (old self).accepts(old job)
   claim if fails Refusal(refusal) { (old self).explains(refusal, [], old job) }
 
-  name = job.name
-  if @offsets_by_name.has(name) { fail Refusal { name, reason: :duplicate_name } }
-  cycle = common_cycle(@cycle(), job.period, @max_cycle)
-    else fail Refusal { name, reason: :cycle_too_long(@max_cycle) }
-  if job.height() > Int.max_value() - @profile.total_height {
-    fail Refusal { name, reason: :total_load_too_large }
-  }
-
+  cycle = admit(job, @offsets_by_name.has(job.name), @cycle(), @profile.total_height, @max_cycle)
   prove repeat_after(@placements, cycle) and cycle % job.period == 0
   @profile.stretch_to(cycle)
   offset = @profile.best_offset(job)
@@ -176,10 +169,30 @@ pub fn Schedule.add(edit self, take job: Job) -> Int fails Refusal {
   prove grown[..grown.size - 1] == @placements
   prove ends_with_best(grown)
   @profile.add(job, offset)
-  @offsets_by_name[name] = offset
+  @offsets_by_name[job.name] = offset
   proof distinct_push(@placements, Placement { job, offset }, placed => placed.job.name)
   @placements.push(Placement { job, offset })
   offset
+}
+
+// Decides whether a job can join others that have this cycle and total height. It returns the cycle
+// that they would all have.
+fn admit(
+  job: Job,
+  is_name_taken: Bool,
+  cycle: Ticks,
+  total_height: Load,
+  max_cycle: CycleLimit,
+) -> Ticks fails Refusal {
+  name = job.name
+  if is_name_taken { fail Refusal { name, reason: :duplicate_name } }
+  common = common_cycle(cycle, job.period, max_cycle)
+    else fail Refusal { name, reason: :cycle_too_long(max_cycle) }
+  if job.height() > Int.max_value() - total_height {
+    fail Refusal { name, reason: :total_load_too_large }
+  }
+
+  common
 }
 
 pub spec fn Schedule.accepts(self, job: Job) -> Bool { @accepts_all([job]) }
@@ -237,28 +250,58 @@ pub fn Schedule.add_all(edit self, batch: [Job]) -> List<Int> fails Refusal {
     is_queue_of(batch, @placements[(old @placements).size..].map(placed => placed.job))
   }
 
-  order = placing_order(batch)
+  // Placing is the costly part and can't be undone, so any refusal has to come before it.
+  order = @admit_all(batch)
   spec queue = order.map(index => batch[index])
-  var draft = copy self, offsets = List.filled(batch.size, 0)
+  spec before = self
+  var offsets = List.filled(batch.size, 0)
   for done, index in order {
-    invariant draft.placements.size == @placements.size + done and offsets.size == batch.size
-    invariant is_draft_of(self, draft, queue[..done]) and @accepts_all(queue[..done])
+    invariant offsets.size == batch.size and has_added(before, self, queue[..done])
+    invariant every name, offset in before.offsets_by_name { @offsets_by_name.get(name) == offset }
     invariant every placed in order[..done] {
-      draft.placements.has(Placement { job: batch[placed], offset: offsets[placed] })
+      @placements.has(Placement { job: batch[placed], offset: offsets[placed] })
     }
 
-    proof draft_stands_for_queue(self, draft, queue[..done], batch[index])
-    offsets[index] = draft.add(batch[index]) catch refusal {
+    proof next_job_is_accepted(before, self, batch, queue, done)
+    offsets[index] = @add(batch[index])
+  }
+
+  prove @placements[before.placements.size..].map(placed => placed.job) == queue
+  offsets
+}
+
+// Returns the batch's indexes in the order of placing, or fails for the first job that couldn't
+// join those before it.
+fn Schedule.admit_all(self, batch: [Job]) -> List<Int> fails Refusal {
+  claim succeeds == @accepts_all(batch)
+  claim if fails Refusal(refusal) { @explains_batch(refusal, batch) }
+  claim if succeeds { result == placing_order(batch) }
+
+  order = placing_order(batch)
+  spec queue = order.map(index => batch[index])
+  var names = Set<Text>(), cycle: Ticks = @cycle(), total_height: Load = @profile.total_height
+  for done, index in order {
+    invariant @accepts_all(queue[..done])
+      and sums_up(self, queue[..done], names, cycle, total_height)
+
+    job = batch[index]
+    is_name_taken = @offsets_by_name.has(job.name) or names.has(job.name)
+    proof summary_decides(self, queue[..done], names, cycle, total_height, job)
+    prove queue[..done + 1] == queue[..done] + [job]
+    cycle = admit(job, is_name_taken, cycle, total_height, @max_cycle) catch refusal {
       proof refusal_holds_for_batch(self, batch, queue, done, refusal)
       fail refusal
     }
+
+    prove repeat_after(@placements, cycle)
+      and every one in queue[..done + 1] { cycle % one.period == 0 }
+    prove @has_cycle_for(queue[..done + 1])
+    total_height += job.height()
+    names.add(job.name)
   }
 
   proof order_does_not_decide(self, batch, queue)
-
-  prove draft.placements[@placements.size..].map(placed => placed.job) == queue
-  self = draft
-  offsets
+  order
 }
 
 pub spec fn is_queue_of(batch: [Job], queue: [Job]) -> Bool {

@@ -27,22 +27,22 @@ proof fn distinct_items_count_once(items: [Int], item: Int) {
   if items.size > 0 { distinct_items_count_once(items[..items.size - 1], item) }
 }
 
-// Whether the draft is the schedule with these jobs added.
-spec fn is_draft_of(schedule: Schedule, draft: Schedule, added: [Job]) -> Bool {
-  draft.max_cycle == schedule.max_cycle
-    and schedule.placements.is_prefix_of(draft.placements)
-    and draft.placements.size == schedule.placements.size + added.size
-    and every at, job in added { draft.placements[schedule.placements.size + at].job == job }
+// Whether `grown` is the schedule with these jobs added.
+spec fn has_added(schedule: Schedule, grown: Schedule, added: [Job]) -> Bool {
+  grown.max_cycle == schedule.max_cycle
+    and schedule.placements.is_prefix_of(grown.placements)
+    and grown.placements.size == schedule.placements.size + added.size
+    and every at, job in added { grown.placements[schedule.placements.size + at].job == job }
 }
 
-proof fn draft_stands_for_queue(schedule: Schedule, draft: Schedule, ahead: [Job], job: Job) {
-  require is_draft_of(schedule, draft, ahead), schedule.has_names_for(ahead)
-  claim draft.has_names_for([job]) == schedule.has_names_for(ahead + [job])
-  claim draft.has_cycle_for([job]) == schedule.has_cycle_for(ahead + [job])
-  claim draft.has_room_for([job]) == schedule.has_room_for(ahead + [job])
+proof fn grown_stands_for_queue(schedule: Schedule, grown: Schedule, ahead: [Job], job: Job) {
+  require has_added(schedule, grown, ahead), schedule.has_names_for(ahead)
+  claim grown.has_names_for([job]) == schedule.has_names_for(ahead + [job])
+  claim grown.has_cycle_for([job]) == schedule.has_cycle_for(ahead + [job])
+  claim grown.has_room_for([job]) == schedule.has_room_for(ahead + [job])
 
-  spec added = draft.placements[schedule.placements.size..]
-  prove draft.placements == schedule.placements + added
+  spec added = grown.placements[schedule.placements.size..]
+  prove grown.placements == schedule.placements + added
   prove added.map(placed => placed.job) == ahead
 }
 
@@ -73,4 +73,61 @@ proof fn refusal_holds_for_batch(
 
   fewer_jobs_are_accepted(schedule, queue, at + 1)
   order_does_not_decide(schedule, batch, queue)
+}
+
+proof fn next_job_is_accepted(
+  schedule: Schedule,
+  grown: Schedule,
+  batch: [Job],
+  queue: [Job],
+  at: Int,
+) {
+  require is_permutation(queue, batch), schedule.accepts_all(batch)
+  require 0 <= at < queue.size, has_added(schedule, grown, queue[..at])
+  claim grown.accepts(queue[at])
+
+  order_does_not_decide(schedule, batch, queue)
+  fewer_jobs_are_accepted(schedule, queue, at)
+  fewer_jobs_are_accepted(schedule, queue, at + 1)
+  grown_stands_for_queue(schedule, grown, queue[..at], queue[at])
+  prove queue[..at + 1] == queue[..at] + [queue[at]]
+}
+
+// Whether these are the names of the jobs `ahead`, and the cycle and the total height that the
+// schedule would have with them.
+spec fn sums_up(
+  schedule: Schedule,
+  ahead: [Job],
+  names: Set<Text>,
+  cycle: Int,
+  total_height: Int,
+) -> Bool {
+  (every job in ahead { names.has(job.name) })
+    and (every name in names {
+      any job in ahead { job.name == name }
+    })
+    and total_height == schedule.profile.total_height + ahead.sum(job => job.exact_height())
+    and cycle >= 1
+    and every ticks: Int {
+      (ticks % cycle == 0)
+        == (repeat_after(schedule.placements, ticks)
+          and every job in ahead { ticks % job.period == 0 })
+    }
+}
+
+proof fn summary_decides(
+  schedule: Schedule,
+  ahead: [Job],
+  names: Set<Text>,
+  cycle: Int,
+  total_height: Int,
+  job: Job,
+) {
+  require sums_up(schedule, ahead, names, cycle, total_height), schedule.has_names_for(ahead)
+  claim schedule.has_names_for(ahead + [job])
+    == not (schedule.offsets_by_name.has(job.name) or names.has(job.name))
+  claim schedule.has_cycle_for(ahead + [job])
+    == any ticks in 1..=schedule.max_cycle { ticks % cycle == 0 and ticks % job.period == 0 }
+  claim schedule.has_room_for(ahead + [job])
+    == (total_height + job.exact_height() <= Int.max_value())
 }

@@ -80,7 +80,8 @@ It fails with `InvalidJob` if the period or the duration is under 1, the load is
 - They take Stet's standard library on trust, including its sort.
 
 ## What's only tested
-- The wording of the messages, for one flaw and one refusal.
+- The wording of the messages.
+- The default `max_cycle`, and its range.
 - Two rules that compare separate calls: that a batch gives the same offsets when it's listed in reverse, and that a schedule comes back from its saved offsets.
 - That the package copes with a cycle of 10,000,000 ticks, 60,000 jobs and lists of 500,000 offsets.
 - That adding jobs only allocates for the cycle and the new jobs, and a refusal only for the jobs that were offered.

@@ -23,9 +23,18 @@ test "the smallest and the largest jobs are accepted" {
   expect flaw_of(most, most, most, :between(0, most - 1)) is none
 }
 
-test "a flaw's message names the job" {
-  invalid = InvalidJob { name: "sync", flaw: :offset_outside_period(60) }
-  expect "{invalid}" == `job "sync" is invalid: offset 60 is outside its period`
+test "a flaw's message names the job and the flaw" {
+  (flaw, words) = each(
+    (Flaw.period_not_positive, "its period must be at least one tick"),
+    (Flaw.duration_not_positive, "its duration must be at least one tick"),
+    (Flaw.negative_load, "its load can't be negative"),
+    (Flaw.load_too_large, "the load of its overlapping runs doesn't fit in an Int"),
+    (Flaw.no_offsets, "it has no permitted offset"),
+    (Flaw.offset_outside_period(60), "offset 60 is outside its period"),
+  )
+
+  invalid = InvalidJob { name: "sync", flaw }
+  expect "{invalid}" == `job "sync" is invalid: ` + words
 }
 
 fn permitted_of_six(offsets: Offsets) -> List<Int> {

@@ -55,10 +55,15 @@ test "loads may add up to the largest Int" {
   expect schedule.peak().load == Int.max_value()
 }
 
-test "a refusal's message names the job and the limit" {
-  refusal = Refusal { name: "sync", reason: :cycle_too_long(100) }
-  expect "{refusal}"
-    == `can't add job "sync": the common cycle would be longer than max_cycle, 100 ticks`
+test "a refusal's message names the job and the reason" {
+  (reason, words) = each(
+    (Reason.duplicate_name, "another job has that name"),
+    (Reason.cycle_too_long(100), "the common cycle would be longer than max_cycle, 100 ticks"),
+    (Reason.total_load_too_large, "the loads of all the jobs wouldn't fit in an Int together"),
+  )
+
+  refusal = Refusal { name: "sync", reason }
+  expect "{refusal}" == `can't add job "sync": ` + words
 }
 
 test "a batch goes in with the most demanding first, and its offsets come back as listed" {
@@ -120,4 +125,21 @@ test "a refused batch names the first job, in order of demand, that can't go in"
   }
 
   expect schedule.add_all([each(heavy, light)]) succeeds
+}
+
+test "the limit is 10,000,000 ticks unless the caller chooses one" {
+  var schedule = Schedule.new()
+  expect schedule.add(Job("long", 10_000_001, 1)) fails Refusal {
+    name: "long",
+    reason: :cycle_too_long(10_000_000),
+  }
+}
+
+test "the caller may choose any limit from 1 to 1,000,000,000" {
+  expect CycleLimit.of(each(-1, 0, 1_000_000_001)) is none
+
+  limit = each(1, 1_000_000_000)
+  var schedule = Schedule.new(limit)
+  expect schedule.add(Job("short", 1, 1)) == 0
+  expect schedule.add(Job("long", limit + 1, 1)) fails Refusal { reason: :cycle_too_long(_), .. }
 }

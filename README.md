@@ -55,7 +55,7 @@ It fails with `InvalidJob` if the period or the duration is under 1, the load is
 `add` and `add_all` fail with `Refusal` if a name is taken, the common cycle would be over `max_cycle`, or all the loads together wouldn't fit in an Int. A batch's refusal names the first job, in the order of placing, that can't go in.
 
 - **Which offset.** A job takes the permitted offset at which its runs meet the lowest load. That gives the lowest peak, and still spreads jobs out below a peak that's elsewhere. A tie goes to the offset that meets the least load in total, and then to the earliest, counting from 0. If a job's runs overlap then it's always running, so just the ticks with the most runs count.
-- **Which order.** `add_all` places the fixed jobs, and then the others with the highest load first. A tie goes to the job that runs for more of its period, and then by name, so the order of your list doesn't matter.
+- **Which order.** `add_all` places the fixed jobs, and then the others with the highest load first. A tie goes to the job that runs for more of its period, and then by name, so the order of your list doesn't change any offset.
 - **One job at a time.** Each choice is the best given the jobs before it. Moving those might give a lower peak still, and jobs that could each avoid the others may still end up meeting.
 - **After a restart,** or to drop a job, make a new schedule, and give each job that stays its saved offset as `:fixed(offset)`.
 - **Cost.** Adding a job takes time in proportion to the cycle, alone or in a batch, and a refusal comes before any job is placed. A thousand jobs over a week of seconds take about 4 seconds. A schedule keeps 8 bytes for each tick of the cycle, and a search briefly needs up to about 50 more for each tick of the job's period. Finding collisions looks at every pair of jobs.
@@ -67,6 +67,7 @@ It fails with `InvalidJob` if the period or the duration is under 1, the load is
 - Every job's offset is one that it permits, and no other permitted offset would have given a lower peak with the jobs placed before it.
 - That offset is the one that meets the lowest load, then the least in total, and then is the earliest.
 - `add_all` adds just the jobs that you listed, in the order under "Which order", and returns each one's own offset.
+- However you list a batch, either it's always refused or its jobs get the same offsets.
 - A job or a batch is refused in just the three cases above. The refusal names the first job that can't go in, and its reason is true of that job.
 - The load first reaches the reported peak at the reported tick, and never goes over it. The jobs that are named are those that make load there, once each and in the order that they were placed, and their shares add up to the peak. `load_at` and `offset_of` are exact too.
 - The cycle is the least common multiple of the periods, and is never over your limit.
@@ -76,13 +77,13 @@ It fails with `InvalidJob` if the period or the duration is under 1, the load is
 - They don't limit time or memory. With a high `max_cycle`, a long cycle can use up a machine's memory (see "Cost").
 - A `max_cycle` outside its range is checked at run time in your own code, and panics there. For a number from outside, use `stagger.CycleLimit.of(n)`, which gives none instead.
 - They cover each job's choice, and don't say that a whole batch has the lowest possible peak.
-- If several flaws or reasons are true at once, they don't say which one you get.
+- If several flaws or reasons are true at once, they don't say which one you get. If a name repeats in a batch, the reason can depend on the order of your list.
 - They take Stet's standard library on trust, including its sort.
 
 ## What's only tested
 - The wording of the messages.
 - The default `max_cycle`, and its range.
-- Two rules that compare separate calls: that a batch gives the same offsets when it's listed in reverse, and that a schedule comes back from its saved offsets.
+- That a schedule comes back from its saved offsets.
 - That the package copes with a cycle of 10,000,000 ticks, 60,000 jobs and lists of 500,000 offsets.
 - That adding jobs only allocates for the cycle and the new jobs, and a refusal only for the jobs that were offered.
 - That a program which says `must not panic` can add the package and make every call.

@@ -46,7 +46,7 @@ proof fn grown_stands_for_queue(schedule: Schedule, grown: Schedule, ahead: [Job
   prove added.map(placed => placed.job) == ahead
 }
 
-proof fn order_does_not_decide(schedule: Schedule, batch: [Job], queue: [Job]) {
+internal proof fn order_does_not_decide(schedule: Schedule, batch: [Job], queue: [Job]) {
   require is_permutation(queue, batch)
   claim schedule.accepts_all(queue) == schedule.accepts_all(batch)
 

@@ -70,6 +70,7 @@ It fails with `InvalidJob` if the period or the duration is under 1, the load is
 - However you list a batch, either it's always refused or its jobs get the same offsets.
 - A job or a batch is refused in just the three cases above. The refusal names the first job that can't go in, and its reason is true of that job.
 - The load first reaches the reported peak at the reported tick, and never goes over it. The jobs that are named are those that make load there, once each and in the order that they were placed, and their shares add up to the peak. `load_at` and `offset_of` are exact too.
+- A new schedule with the same limit accepts all of your jobs at their saved offsets. Each keeps its offset, and the load at every tick is as it was.
 - The cycle is the least common multiple of the periods, and is never over your limit.
 - A pair is reported as a collision just when no permitted offsets keep the two apart. Each such pair of your list is reported once, in the list's order, even if names repeat.
 
@@ -83,7 +84,6 @@ It fails with `InvalidJob` if the period or the duration is under 1, the load is
 ## What's only tested
 - The wording of the messages.
 - The default `max_cycle`, and its range.
-- That a schedule comes back from its saved offsets.
 - That the package copes with a cycle of 10,000,000 ticks, 60,000 jobs and lists of 500,000 offsets.
 - That adding jobs only allocates for the cycle and the new jobs, and a refusal only for the jobs that were offered.
 - That a program which says `must not panic` can add the package and make every call.

@@ -1,6 +1,9 @@
 // Rules that compare separate calls. Each function makes the real calls, and nothing calls it.
 
-import ./stagger { Job, Placement, Schedule, ends_with_best, is_cycle_of, is_queue_of }
+import ./stagger {
+  InvalidJob, Job, Placement, Refusal, Schedule, combined_load, ends_with_best, is_cycle_of,
+  is_queue_of, repeat_after,
+}
 
 // However a batch is listed, either it's always refused or its jobs get the same places.
 pub fn listing_order_is_ignored(schedule: Schedule, batch: [Job], shuffled: [Job]) -> Bool {
@@ -58,4 +61,83 @@ proof fn one_offset_is_best(one: [Placement], other: [Placement]) {
     prove cycle % cycle == 0 and other_cycle % other_cycle == 0
     prove cycle % other_cycle == 0 and other_cycle % cycle == 0
   }
+}
+
+// After a restart, the jobs go back in at their saved offsets, and make the same load as before.
+pub fn restore(saved: Schedule) -> Schedule fails InvalidJob | Refusal {
+  claim succeeds
+  claim if succeeds {
+    every placed in saved.placements { result.offset_of(placed.job.name) == placed.offset }
+  }
+
+  claim if succeeds {
+    every tick: Int { result.load_at(tick) == saved.load_at(tick) }
+  }
+
+  var batch = List<Job>()
+  for done, placed in saved.placements {
+    invariant are_pinned(batch, saved.placements[..done])
+
+    job = placed.job
+    batch.push(Job(job.name, job.period, job.duration, job.load, :fixed(placed.offset)))
+  }
+
+  var restored = Schedule.new(saved.max_cycle)
+  proof pinned_jobs_are_accepted(saved, batch, restored)
+  offsets = restored.add_all(batch)
+  prove every at, placed in saved.placements {
+    offsets[at] == placed.offset and restored.offset_of(batch[at].name) == placed.offset
+  }
+
+  prove every tick: Int {
+    combined_load(restored.placements, tick) == combined_load(saved.placements, tick)
+  } by {
+    pinned_jobs_keep_load(saved, batch, restored, tick)
+  }
+
+  restored
+}
+
+// Whether these are the placed jobs, each fixed at its offset.
+spec fn are_pinned(batch: [Job], placements: [Placement]) -> Bool {
+  batch.size == placements.size and every at, job in batch {
+    job.name == placements[at].job.name
+      and job.period == placements[at].job.period
+      and job.duration == placements[at].job.duration
+      and job.load == placements[at].job.load
+      and job.offsets == :fixed(placements[at].offset)
+  }
+}
+
+proof fn pinned_jobs_are_accepted(saved: Schedule, batch: [Job], empty: Schedule) {
+  require are_pinned(batch, saved.placements)
+  require empty.placements.is_empty(), empty.max_cycle == saved.max_cycle
+  claim empty.accepts_all(batch)
+
+  prove batch.map(job => job.name) == saved.placements.map(placed => placed.job.name)
+  prove empty.has_names_for(batch)
+
+  spec cycle = saved.cycle()
+  prove repeat_after(saved.placements, cycle)
+  prove repeat_after(empty.placements, cycle) and every job in batch { cycle % job.period == 0 }
+  prove batch.map(job => job.exact_height())
+    == saved.placements.map(placed => placed.job.exact_height())
+}
+
+spec fn pinned_load(job: Job, tick: Int) -> Int {
+  if job.offsets is :fixed(offset) { job.exact_load(offset, tick) } else { 0 }
+}
+
+proof fn pinned_jobs_keep_load(saved: Schedule, batch: [Job], restored: Schedule, tick: Int) {
+  require are_pinned(batch, saved.placements)
+  require is_permutation(restored.placements.map(placed => placed.job), batch)
+  claim combined_load(restored.placements, tick) == combined_load(saved.placements, tick)
+
+  spec queue = restored.placements.map(placed => placed.job)
+  permutation_all(queue, batch, job => job.offsets is :fixed(_))
+  permutation_sum(queue, batch, job => pinned_load(job, tick))
+  prove queue.map(job => pinned_load(job, tick))
+    == restored.placements.map(placed => placed.job.exact_load(placed.offset, tick))
+  prove batch.map(job => pinned_load(job, tick))
+    == saved.placements.map(placed => placed.job.exact_load(placed.offset, tick))
 }

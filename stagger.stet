@@ -256,8 +256,8 @@ pub fn Schedule.add_all(edit self, batch: [Job]) -> List<Int> fails Refusal {
   spec before = self
   var offsets = List.filled(batch.size, 0)
   for done, index in order {
+    // The queue has gone in up to here, so `add` agrees with `admit_all` about the next job.
     invariant offsets.size == batch.size and has_added(before, self, queue[..done])
-    invariant every name, offset in before.offsets_by_name { @offsets_by_name.get(name) == offset }
     invariant every placed in order[..done] {
       @placements.has(Placement { job: batch[placed], offset: offsets[placed] })
     }

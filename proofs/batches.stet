@@ -15,7 +15,6 @@ proof fn indexes_permute_batch(batch: [Job], order: [Int]) {
     }
 
     prove is_permutation(order, indexes)
-    prove order.map(index => batch.get(index) else batch[0]) == order.map(index => batch[index])
   }
 }
 
@@ -87,10 +86,8 @@ proof fn next_job_is_accepted(
   claim grown.accepts(queue[at])
 
   order_does_not_decide(schedule, batch, queue)
-  fewer_jobs_are_accepted(schedule, queue, at)
   fewer_jobs_are_accepted(schedule, queue, at + 1)
   grown_stands_for_queue(schedule, grown, queue[..at], queue[at])
-  prove queue[..at + 1] == queue[..at] + [queue[at]]
 }
 
 // Whether these are the names of the jobs `ahead`, and the cycle and the total height that the

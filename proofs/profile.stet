@@ -157,7 +157,5 @@ proof fn steady_job_ties(loads: [Int], job: Job, offset: Int) {
     } by {
       meets_in_burst(job, offset, tick)
     }
-
-    prove ranking.total_met(loads, job, offset) == ranking.total_met(loads, job, other)
   }
 }

@@ -1,6 +1,8 @@
 # Notes
 
 ## Open questions about the spec
+- **Should a job with just one permitted offset go in first, as a fixed one does?** Here it doesn't, since the spec puts the most demanding first. So a job of load 9 can land on one of load 5 that has `:one_of([0])` or `:between(0, 0)`, for a peak of 14, where `:fixed(0)` gives 9. The alternative is to count all three as fixed, which would change some batches' offsets.
+- **Should a job leave room for the rest of its batch?** Here it only looks at the jobs before it. One-tick jobs with periods 4, 4 and 2 and loads 3, 3 and 2 get offsets 0, 1 and 0, for a peak of 5. Offsets 0, 2 and 1 also keep to the spec, and give 3. The alternative is to look ahead when offsets tie, which takes more time.
 - **Which job is the "most demanding"?** Here it's the one that adds the most load at once, and then the one that runs for the larger share of its period. On random sets of jobs, that gave slightly lower peaks than going by average load.
 - **How does an existing job come back after a restart?** The caller gives it a `:fixed` offset. Such jobs go in ahead of even the most demanding ones, since a job that went before them couldn't steer clear of them.
 - **How long a cycle is "too long"?** More than 10,000,000 ticks, unless the caller chooses another limit.
@@ -19,6 +21,7 @@
 8. No job makes the package panic or hang. `Job(…)` accepts just the valid ones.
 9. In a batch, the fixed jobs go in first and then the most demanding, however I listed them.
 10. A job or a batch is refused only for a name that's taken, a cycle over my limit or loads that don't fit in an Int, and the job and the reason that I'm given are true.
+11. After a restart, my jobs go back in at their saved offsets, and make the same load.
 
 ## Other rules
 - A job has always been repeating, so a run that crosses the end of the cycle also counts at tick 0.

@@ -55,13 +55,13 @@ It fails with `InvalidJob` if the period or the duration is under 1, the load is
 `add` and `add_all` fail with `Refusal` if a name is taken, the common cycle would be over `max_cycle`, or all the loads together wouldn't fit in an Int. A batch's refusal names the first job, in the order of placing, that can't go in.
 
 - **Which offset.** A job takes the permitted offset at which its runs meet the lowest load. That gives the lowest peak, and still spreads jobs out below a peak that's elsewhere. A tie goes to the offset that meets the least load in total, and then to the earliest, counting from 0. If a job's runs overlap then it's always running, so just the ticks with the most runs count.
-- **Which order.** `add_all` places the fixed jobs, and then the others with the highest load first. A tie goes to the job that runs for more of its period, and then by name, so the order of your list doesn't change any offset.
+- **Which order.** `add_all` places the fixed jobs, and then the others with the highest load first. A tie goes to the job that runs for more of its period, and then by name, so the order of your list doesn't change any offset. Only `:fixed` goes first: a job with `:one_of([5])` waits its turn, and a heavier one may land on it.
 - **One job at a time.** Each choice is the best given the jobs before it. Moving those might give a lower peak still, and jobs that could each avoid the others may still end up meeting.
 - **After a restart,** or to drop a job, make a new schedule, and give each job that stays its saved offset as `:fixed(offset)`.
-- **Cost.** Adding a job takes time in proportion to the cycle, alone or in a batch, and a refusal comes before any job is placed. A thousand jobs over a week of seconds take about 4 seconds. A schedule keeps 8 bytes for each tick of the cycle, and a search briefly needs up to about 50 more for each tick of the job's period. Finding collisions looks at every pair of jobs.
+- **Cost.** Adding a job takes time in proportion to the cycle, alone or in a batch, and a refusal comes before any job is placed. A thousand jobs over a week of seconds take about 5 seconds, or 10 if they're all weekly. A schedule keeps 8 bytes for each tick of the cycle, and a search briefly needs up to about 50 more for each tick of the job's period. Finding collisions looks at every pair of jobs, and goes through their `:one_of` lists again for each pair. A thousand jobs that each list thousands of offsets take about 20 seconds.
 
 ## What's proved
-- No call panics or runs forever, whatever jobs you give it.
+- No call panics or runs forever, whatever jobs you give it, as long as memory lasts.
 - `Job(…)` accepts just the valid jobs, and the flaw that it names is one that the job has.
 - Adding jobs never moves or drops another, and a refused job or batch changes nothing.
 - Every job's offset is one that it permits, and no other permitted offset would have given a lower peak with the jobs placed before it.
@@ -75,7 +75,7 @@ It fails with `InvalidJob` if the period or the duration is under 1, the load is
 - A pair is reported as a collision just when no permitted offsets keep the two apart. Each such pair of your list is reported once, in the list's order, even if names repeat.
 
 ## Where the proofs stop
-- They don't limit time or memory. With a high `max_cycle`, a long cycle can use up a machine's memory (see "Cost").
+- They don't limit time or memory. With a high `max_cycle`, a long cycle can use up a machine's memory and end your program. One job with a period of 100,000,000 ticks needs about 5 GB.
 - A `max_cycle` outside its range is checked at run time in your own code, and panics there. For a number from outside, use `stagger.CycleLimit.of(n)`, which gives none instead.
 - They cover each job's choice, and don't say that a whole batch has the lowest possible peak.
 - If several flaws or reasons are true at once, they don't say which one you get. If a name repeats in a batch, the reason can depend on the order of your list.

@@ -88,6 +88,22 @@ test "a demanding job steers clear of a fixed one in the same batch" {
   expect schedule.add_all([heavy, existing]) == [3, 0]
 }
 
+// NOTES.md asks the owner about this test's rule, and the next one's.
+test "a job with one permitted offset waits its turn, unless it's fixed" {
+  var schedule = Schedule.new()
+  heavy = Job("heavy", period: 10, duration: 2, load: 9)
+  only_at_0 = Job("only at 0", 10, 3, load: 5, offsets: each(:one_of([0]), :between(0, 0)))
+  expect schedule.add_all([heavy, only_at_0]) == [0, 0]
+  expect schedule.peak().load == 14
+}
+
+test "a job leaves no room for those that come after it in the batch" {
+  var schedule = Schedule.new()
+  batch = [Job("a", 4, 1, load: 3), Job("b", 4, 1, load: 3), Job("c", 2, 1, load: 2)]
+  expect schedule.add_all(batch) == [0, 1, 0]
+  expect schedule.peak().load == 5
+}
+
 test "a batch with one refused job adds nothing" {
   var schedule = Schedule.new(max_cycle: 20)
   _ = schedule.add(Job("first", period: 2, duration: 1))

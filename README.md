@@ -55,7 +55,7 @@ It fails with `InvalidJob` if the period or the duration is under 1, the load is
 `add` and `add_all` fail with `Refusal` if a name is taken, the common cycle would be over `max_cycle`, or all the loads together wouldn't fit in an Int. A batch's refusal names the first job, in the order of placing, that can't go in.
 
 - **Which offset.** A job takes the permitted offset at which its runs meet the lowest load. That gives the lowest peak, and still spreads jobs out below a peak that's elsewhere. A tie goes to the offset that meets the least load in total, and then to the earliest, counting from 0. If a job's runs overlap then it's always running, so just the ticks with the most runs count.
-- **Which order.** `add_all` places the fixed jobs, and then the others with the highest load first. A tie goes to the job that runs for more of its period, and then by name, so the order of your list doesn't change any offset. Only `:fixed` goes first: a job with `:one_of([5])` waits its turn, and a heavier one may land on it.
+- **Which order.** `add_all` first places the jobs that permit just one offset, so that the others can steer round them. Those are `:fixed(5)`, `:between(5, 5)`, `:one_of([5])` and `:one_of([5, 5])` alike, and any job with a period of 1. Then it places the jobs that have a choice, however small. In each group, the highest load at once goes first. A tie goes to the job that runs for more of its period, and then by name, so the order of your list doesn't change any offset.
 - **One job at a time.** Each choice is the best given the jobs before it. Moving those might give a lower peak still, and jobs that could each avoid the others may still end up meeting.
 - **After a restart,** or to drop a job, make a new schedule, and give each job that stays its saved offset as `:fixed(offset)`.
 - **Cost.** Adding a job takes time in proportion to the cycle, alone or in a batch, and a refusal comes before any job is placed. A thousand jobs over a week of seconds take about 5 seconds, or 10 if they're all weekly. A schedule keeps 8 bytes for each tick of the cycle, and a search briefly needs up to about 50 more for each tick of the job's period. Finding collisions looks at every pair of jobs, and goes through their `:one_of` lists again for each pair. A thousand jobs that each list thousands of offsets take about 20 seconds.

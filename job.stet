@@ -245,22 +245,50 @@ internal fn Job.load_at(self, offset: Int, tick: Int) -> Load {
   @steady_load() + if since_start < @burst_length() { @load } else { 0 }
 }
 
-// The order in which a batch is placed. Fixed jobs are already there, so the others have to see
-// them. Then come the highest, and among those the ones that run for most of their time. Names
-// settle a tie, so that it doesn't matter how the batch was listed.
-internal fn Job.goes_before(self, other: Job) -> Bool {
-  claim result == @has_priority_over(other)
+// Whether the job permits more than one offset. It may go through the whole of a list.
+fn Job.has_choice(self) -> Bool {
+  claim result == not @has_one_place()
 
-  (@is_movable(), -@height(), -i128(@duration) * other.period, @name[..])
-    < (other.is_movable(), -other.height(), -i128(other.duration) * @period, other.name[..])
+  match @offsets {
+    :anywhere => @period > 1
+    :between(first, last) => first != last
+    :one_of(listed) => listed.any(offset => offset != listed[0])
+    :fixed(_) => false
+  }
 }
 
-fn Job.is_movable(self) -> Bool { @offsets is not :fixed(_) }
+// The definition that the claims use. It goes by what's permitted, and not by how that's written.
+pub spec fn Job.has_one_place(self) -> Bool {
+  every offset in 0..@period {
+    every other in 0..@period {
+      if @permits(offset) and @permits(other) { offset == other }
+    }
+  }
+}
+
+// A job that's waiting to be placed. A sort compares each job many times, so this saves going
+// through its list of offsets for each comparison.
+internal type Waiting { internal readonly job: read Job, has_choice: Bool }
+  claim @has_choice == not @job.has_one_place()
+
+internal fn Waiting.new(job: Job) -> Waiting { Waiting { job, has_choice: job.has_choice() } }
+
+// The order in which a batch is placed. Jobs with one place to go can't steer round the others, so
+// the others have to see them. In each group the highest come first, and among those the ones that
+// run for most of their time. Names settle a tie, so it doesn't matter how the batch was listed.
+internal fn Waiting.goes_before(self, other: Waiting) -> Bool {
+  claim result == @job.has_priority_over(other.job)
+
+  a = @job
+  b = other.job
+  (@has_choice, -a.height(), -i128(a.duration) * b.period, a.name[..])
+    < (other.has_choice, -b.height(), -i128(b.duration) * a.period, b.name[..])
+}
 
 // The definition that the claims use for that order.
 pub spec fn Job.has_priority_over(self, other: Job) -> Bool {
-  if (@offsets is :fixed(_)) != (other.offsets is :fixed(_)) {
-    @offsets is :fixed(_)
+  if @has_one_place() != other.has_one_place() {
+    @has_one_place()
   } else if @exact_height() != other.exact_height() {
     @exact_height() > other.exact_height()
   } else if @runs_more_than(other) or other.runs_more_than(self) {

@@ -229,8 +229,9 @@ pub spec fn Schedule.explains(self, refusal: Refusal, ahead: [Job], job: Job) ->
   }
 }
 
-// Adds the jobs that are fixed, and then the others with the most demanding first. It returns their
-// offsets in the order that they were listed. If one is refused, none is added.
+// Adds the jobs that permit just one offset, and then the others, with the most demanding first in
+// each group. It returns their offsets in the order that they were listed. If one is refused, none
+// is added.
 pub fn Schedule.add_all(edit self, batch: [Job]) -> List<Int> fails Refusal {
   claim if fails { identical(self, old self) }
   claim if succeeds {
@@ -320,7 +321,8 @@ fn placing_order(batch: [Job]) -> List<Int> {
   claim result.all_distinct(index => index) and every index in 0..batch.size { result.has(index) }
   claim is_queue_of(batch, result.map(index => batch[index]))
 
-  order = batch.sorted_indexes((a, b) => a.goes_before(b))
+  waiting = batch.map(job => jobs.Waiting(job))
+  order = waiting.sorted_indexes((a, b) => a.goes_before(b))
   proof indexes_permute_batch(batch, order)
   order
 }

@@ -88,13 +88,67 @@ test "a demanding job steers clear of a fixed one in the same batch" {
   expect schedule.add_all([heavy, existing]) == [3, 0]
 }
 
-// NOTES.md asks the owner about this test's rule, and the next one's.
-test "a job with one permitted offset waits its turn, unless it's fixed" {
+test "a job with one permitted offset doesn't wait its turn" {
   var schedule = Schedule.new()
   heavy = Job("heavy", period: 10, duration: 2, load: 9)
   only_at_0 = Job("only at 0", 10, 3, load: 5, offsets: each(:one_of([0]), :between(0, 0)))
-  expect schedule.add_all([heavy, only_at_0]) == [0, 0]
-  expect schedule.peak().load == 14
+  expect schedule.add_all([heavy, only_at_0]) == [3, 0]
+  expect schedule.peak().load == 9
+}
+
+fn big() -> Job { Job("big", period: 60, duration: 20, load: 5) }
+
+fn billing(offsets: Offsets) -> Job { Job("billing", period: 60, duration: 10, load: 4, offsets) }
+
+test "a job with one place to go is placed first, however that's written" {
+  var schedule = Schedule.new()
+  offsets: Offsets = each(:one_of([0]), :between(0, 0), :one_of([0, 0, 0]), :fixed(0))
+  expect schedule.add_all([big(), billing(offsets)]) == [10, 0]
+  expect schedule.peak() == Peak { load: 5, tick: 10, jobs: [Share { name: "big", load: 5 }] }
+  expect schedule.placements.map(placed => placed.job.name) == ["billing", "big"]
+  expect schedule.placements[0].job.offsets == offsets
+}
+
+test "a job with two permitted offsets waits its turn" {
+  var schedule = Schedule.new()
+  (offsets, chosen) = each(
+    (Offsets.one_of([0, 1]), 0),
+    (Offsets.one_of([0, 0, 1, 0]), 0),
+    (Offsets.between(59, 0), 59),
+  )
+
+  expect schedule.add_all([big(), billing(offsets)]) == [0, chosen]
+  expect schedule.peak().load == 9 and schedule.peak().tick == 0
+}
+
+test "the jobs with one place go in order of demand, and a fixed one has no precedence" {
+  var schedule = Schedule.new()
+  offsets = schedule.add_all([
+    Job("free", period: 12, duration: 3, load: 9),
+    Job("a", period: 12, duration: 2, load: 1, offsets: :fixed(0)),
+    Job("b", period: 12, duration: 2, load: 3, offsets: :one_of([2])),
+    Job("c", period: 12, duration: 2, load: 2, offsets: :between(4, 4)),
+    Job("base", period: 1, duration: 1, load: 4),
+  ])
+
+  expect offsets == [6, 0, 2, 4, 0]
+  expect schedule.placements.map(placed => placed.job.name) == ["base", "b", "c", "a", "free"]
+  shares: List<Share> = [Share { name: "base", load: 4 }, Share { name: "free", load: 9 }]
+  expect schedule.peak() == Peak { load: 13, tick: 6, jobs: shares }
+}
+
+test "a refusal counts a job with one place as going first" {
+  var schedule = Schedule.new(max_cycle: 10)
+  batch = [Job("heavy", 4, 1, load: 9), Job("light", 3, 1, offsets: :one_of([0]))]
+  expect schedule.add_all(batch) fails Refusal { name: "heavy", reason: :cycle_too_long(10) }
+  expect schedule == Schedule.new(max_cycle: 10)
+}
+
+test "a job with one place doesn't move one that was added before it" {
+  var schedule = Schedule.new()
+  expect schedule.add(big()) == 0
+  expect schedule.add(billing(:one_of([0]))) == 0
+  expect schedule.offset_of("big") == 0 and schedule.peak().load == 9
 }
 
 test "a job leaves no room for those that come after it in the batch" {

@@ -93,7 +93,7 @@ test "a batch is placed in order of demand, however it's listed, and moves no ea
   batch = named(later, "later")
   in_order = batch.sorted_by(
     job => (
-      job.offsets is not :fixed(_),
+      Set.of(permitted(job)).size > 1,
       -highest(with_runs(idle(), job, 0)),
       -job.duration * (horizon / job.period),
       job.name[..],

@@ -32,8 +32,43 @@ fn long_lists() {
   check(stagger.unavoidable_collisions(clashing).size == 1, "no even offset fits the odd gap")
 }
 
+// The best of several tries, so that a busy machine doesn't decide it.
+fn least_time(work: fn()) -> Duration {
+  var least = 1h
+  for _ in 0..5 {
+    start = Clock.monotonic()
+    work()
+    least = min(least, Clock.monotonic() - start)
+  }
+
+  least
+}
+
+// Only the end of such a list shows that it has just one offset. Going through it at each of the
+// sort's comparisons would take about 20 passes.
+fn long_lists_of_one_offset() {
+  zeros = List.filled(5_000, 0)
+  pinned = List.filled_by(4_000, index => Job("{index}", 60, 5, index * 37 % 101, :one_of(zeros)))
+  one_pass = least_time(() => {
+    check(pinned.all(job => not job.permits(1)), "no list has another offset")
+  })
+
+  // A refused batch is put in order, but isn't placed.
+  ordering = least_time(() => {
+    var tiny = Schedule.new(max_cycle: 1)
+    _ = tiny.add_all(pinned) catch _ {}
+  })
+
+  check(ordering < one_pass * 6, "ordering takes about one pass, {one_pass}, and not {ordering}")
+
+  var schedule = Schedule.new()
+  offsets = schedule.add_all([Job("heavy", 60, 5, load: 1_000)] + pinned)
+  check(offsets[0] == 5, "the heaviest job steers round 4,000 that have one place")
+}
+
 fn main() {
   longest_cycle()
   many_jobs()
   long_lists()
+  long_lists_of_one_offset()
 }

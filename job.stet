@@ -249,6 +249,14 @@ internal fn Job.load_at(self, offset: Int, tick: Int) -> Load {
 fn Job.has_choice(self) -> Bool {
   claim result == not @has_one_place()
 
+  // Where there's a choice, these are two offsets that show it.
+  prove match @offsets {
+    :anywhere => @permits(0) and @permits(@period - 1)
+    :between(first, last) => @permits(first) and @permits(last)
+    :one_of(listed) => @permits(listed[0]) and every offset in listed { @permits(offset) }
+    :fixed(_) => true
+  }
+
   match @offsets {
     :anywhere => @period > 1
     :between(first, last) => first != last

@@ -68,6 +68,7 @@ It fails with `InvalidJob` if the period or the duration is under 1, the load is
 - That offset is the one that meets the lowest load, then the least in total, and then is the earliest.
 - `add_all` adds just the jobs that you listed, in the order under "Which order", and returns each one's own offset.
 - However you list a batch, either it's always refused or its jobs get the same offsets.
+- Writing any job's permitted offsets in another way that permits the same ones changes no job's offset, nor whether a job or a batch is refused.
 - A job or a batch is refused in just the three cases above. The refusal names the first job that can't go in, and its reason is true of that job.
 - The load first reaches the reported peak at the reported tick, and never goes over it. The jobs that are named are those that make load there, once each and in the order that they were placed, and their shares add up to the peak. `load_at` and `offset_of` are exact too.
 - A new schedule with the same limit accepts all of your jobs at their saved offsets. Each keeps its offset, and the load at every tick is as it was.
@@ -85,6 +86,7 @@ It fails with `InvalidJob` if the period or the duration is under 1, the load is
 - The wording of the messages.
 - The default `max_cycle`, and its range.
 - That the package copes with a cycle of 10,000,000 ticks, 60,000 jobs and lists of 500,000 offsets.
+- That putting a batch in order takes about one pass through its `:one_of` lists.
 - That adding jobs only allocates for the cycle and the new jobs, and a refusal only for the jobs that were offered.
 - That a program which says `must not panic` can add the package and make every call.
 

@@ -1,4 +1,4 @@
-import stagger { Job, Refusal, Schedule, Share }
+import stagger { Job, Offsets, Refusal, Schedule, Share }
 import ./plain { DrawnJobs, highest, horizon, idle, named, permitted, with_runs }
 
 test "each job gets a permitted offset with the lowest peak, and no other moves" (
@@ -105,6 +105,34 @@ test "a batch is placed in order of demand, however it's listed, and moves no ea
   expect schedule.placements == one_by_one.placements
   for index, job in batch { expect one_by_one.offset_of(job.name) == offsets[index] }
   expect reversed.add_all(batch.reversed()) == offsets.reversed()
+}
+
+// The job with the same permitted offsets, as a list with repeats or else in a form that suits
+// them.
+fn rewritten(job: Job, as_list: Bool) -> Job {
+  listed = permitted(job)
+  count = Set.of(listed).size
+  offsets: Offsets = if as_list {
+    :one_of(listed.reversed() + listed)
+  } else if count == 1 {
+    :fixed(listed[0])
+  } else if count == job.period {
+    :between(1, 0)
+  } else {
+    :one_of(listed.sorted())
+  }
+
+  Job(job.name, job.period, job.duration, job.load, offsets)
+}
+
+test "writing the permitted offsets in another way changes no offset" (
+  drawn: DrawnJobs,
+  as_list: Bool,
+) {
+  var schedule = Schedule.new(), other = Schedule.new()
+  batch = named(drawn, "job")
+  expect other.add_all(batch.map(job => rewritten(job, as_list))) == schedule.add_all(batch)
+  expect other.peak() == schedule.peak()
 }
 
 test "a schedule comes back from its saved offsets" (drawn: DrawnJobs) {

@@ -1,6 +1,5 @@
 // Rules that compare separate calls. Each function makes the real calls, and nothing calls it.
 
-import ./ranking
 import ./stagger {
   InvalidJob, Job, Placement, Refusal, Schedule, combined_load, ends_with_best, is_cycle_of,
   is_queue_of, loads_of, repeat_after,
@@ -64,37 +63,14 @@ proof fn one_offset_is_best(one: [Placement], other: [Placement]) {
     loads_of(one[..last], cycle) == loads_of(other[..last], cycle)
   }
 
-  prove every cycle: Int {
-    every offset: Int {
-      ranking.highest_met(loads_of(one[..last], cycle), one[last].job, offset)
-          == ranking.highest_met(loads_of(one[..last], cycle), other[last].job, offset)
-        and ranking.total_met(loads_of(one[..last], cycle), one[last].job, offset)
-          == ranking.total_met(loads_of(one[..last], cycle), other[last].job, offset)
-    }
-  } by {
-    alike_jobs_meet_same_loads(loads_of(one[..last], cycle), one[last].job, other[last].job, offset)
-  }
-
   prove every ticks: Int { repeat_after(one, ticks) == repeat_after(other, ticks) }
   prove every cycle: Int {
     every other_cycle: Int {
       if is_cycle_of(one, cycle) and is_cycle_of(other, other_cycle) { cycle == other_cycle }
     }
   } by {
-    prove cycle % cycle == 0 and other_cycle % other_cycle == 0
-
     // The periods are the same, so each cycle divides the other.
     prove cycle % other_cycle == 0 and other_cycle % cycle == 0
-  }
-}
-
-proof fn alike_jobs_meet_same_loads(loads: [Int], job: Job, other: Job, offset: Int) {
-  require are_alike(job, other)
-  claim ranking.highest_met(loads, job, offset) == ranking.highest_met(loads, other, offset)
-  claim ranking.total_met(loads, job, offset) == ranking.total_met(loads, other, offset)
-
-  prove every tick: Int {
-    ranking.meets(job, offset, tick) == ranking.meets(other, offset, tick)
   }
 }
 
@@ -171,23 +147,21 @@ proof fn alike_batches_are_accepted(
   require are_placed_alike(one.placements, other.placements), are_all_alike(batch, rewritten)
   claim one.accepts_all(batch) == other.accepts_all(rewritten)
 
-  prove batch.map(job => job.exact_height()) == rewritten.map(job => job.exact_height())
   prove one.placements.map(placed => placed.job.exact_height())
     == other.placements.map(placed => placed.job.exact_height())
   prove one.has_names_for(batch) == other.has_names_for(rewritten)
   prove every ticks: Int {
     repeat_after(one.placements, ticks) == repeat_after(other.placements, ticks)
   }
-
-  prove one.has_cycle_for(batch) == other.has_cycle_for(rewritten)
 }
 
 proof fn alike_jobs_rank_alike(a: Job, b: Job, other_a: Job, other_b: Job) {
   require are_alike(a, other_a), are_alike(b, other_b)
   claim a.has_priority_over(b) == other_a.has_priority_over(other_b)
 
+  // All that the order asks of a job's offsets is whether there's just one.
   prove a.has_one_place() == other_a.has_one_place()
-  prove b.has_one_place() == other_b.has_one_place()
+    and b.has_one_place() == other_b.has_one_place()
 }
 
 proof fn queues_are_alike(batch: [Job], rewritten: [Job], queue: [Job], other: [Job], count: Int) {
@@ -285,8 +259,6 @@ proof fn pinned_jobs_are_accepted(saved: Schedule, batch: [Job], empty: Schedule
   spec cycle = saved.cycle()
   prove repeat_after(saved.placements, cycle)
   prove repeat_after(empty.placements, cycle) and every job in batch { cycle % job.period == 0 }
-  prove batch.map(job => job.exact_height())
-    == saved.placements.map(placed => placed.job.exact_height())
 }
 
 spec fn pinned_load(job: Job, tick: Int) -> Int {

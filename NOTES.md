@@ -4,18 +4,24 @@
 None.
 
 ## Rules that must always hold
-1. Adding a job never moves a job that I already have.
-2. My job only gets an offset that I permitted.
-3. No other permitted offset would have given a lower peak, with the jobs that were placed before mine.
+1. A job moves or goes only when I ask for that job by name. Adding and planning never move one.
+2. My job never has an offset that I didn't permit.
+3. When my job is added, no other permitted offset would give a lower peak with the jobs that are there then.
 4. The peak is exact: the load reaches it and never goes over it, and the jobs that are named add up to it.
 5. A cycle that's over my limit is refused, and a refusal changes nothing.
 6. Two jobs are said to collide unavoidably just when no permitted offsets keep them apart, and each such pair is listed once.
-7. Of the offsets that I permitted, my job gets the one where it meets the lowest load, then the least in total, and then the earliest.
+7. When my job is added, of the offsets that I permitted it gets the one where it meets the lowest load, then the least in total, and then the earliest.
 8. No job makes the package panic or hang. `Job(…)` accepts just the valid ones.
 9. In a batch, every job with just one permitted offset goes in before every job that has a choice, and within each group the most demanding go first, however I listed them.
 10. A job or a batch is refused only for a name that's taken, a cycle over my limit or loads that don't fit in an Int, and the job and the reason that I'm given are true.
 11. After a restart, my jobs go back in at their saved offsets, and make the same load.
 12. Writing a job's permitted offsets in another way that permits the same ones changes no job's offset.
+13. After any additions, moves and removals, the peak, the loads and the cycle are exactly those of the jobs that remain, and only those jobs count toward a refusal.
+14. A move or a removal is refused only for an unknown name, or a move for an offset that the job doesn't permit. I'm given the name and the true reason, and nothing changes.
+15. A moved job keeps its permitted offsets as I wrote them, and its position in the placements.
+16. If I make a plan's moves in order, each is accepted and gives exactly the peak that it states. The peak never rises on the way, and a plan that isn't empty ends lower than it began.
+17. Each step of a plan gives a job the offset that it would get if it were added to all the others. Of those moves it's the one that leaves the lowest peak, then the fewest ticks at that peak, and then has the first name.
+18. A plan stops at my limit, or when no such move leaves a lower peak or the same peak at fewer ticks. It ends with the last move that lowered the peak.
 
 ## Other rules
 - A job has always been repeating, so a run that crosses the end of the cycle also counts at tick 0.

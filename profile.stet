@@ -58,19 +58,46 @@ internal fn Profile.add(edit self, job: Job, offset: Int) {
   }
 
   @total_height += job.height()
-  steady_load = job.steady_load()
+  add_runs(edit @loads, job, offset, job.steady_load(), job.load)
+}
+
+// Takes away the load of a job that has this offset. The cycle stays as it is.
+internal fn Profile.remove(edit self, job: Job, offset: Int) {
+  require @cycle() % job.period == 0, 0 <= offset < job.period
+  proved require @includes(job, offset)
+  claim @cycle() == (old self).cycle() and @total_height == old @total_height - job.exact_height()
+  claim every tick: Int {
+    @load_at(tick) == (old self).load_at(tick) - job.exact_load(offset, tick)
+  } by {
+    modular.whole_cycles_keep_phase(tick, offset, @cycle(), job.period)
+    load_is_steady_plus_burst(job, offset, tick)
+  }
+
+  @total_height -= job.height()
+  add_runs(edit @loads, job, offset, -job.steady_load(), -job.load)
+}
+
+// Whether taking the job away would leave a profile.
+internal spec fn Profile.includes(self, job: Job, offset: Int) -> Bool {
+  every tick: Int {
+    0 <= @load_at(tick) - job.exact_load(offset, tick) <= @total_height - job.exact_height()
+  }
+}
+
+// Adds `steady` at every tick, and `burst` on top wherever the job is bursting.
+fn add_runs(edit loads: [Int], job: Job, offset: Int, steady: Int, burst: Int) {
+  require 0 <= offset < job.period
+
   burst_length = job.burst_length()
   var since_start = (-offset).floor_mod(job.period)
-  for tick in 0..@loads.size {
+  for tick in 0..loads.size {
     invariant since_start == phase_of(tick - offset, job.period)
     invariant every done in 0..tick {
-      @loads[done]
-        == (old @loads)[done]
-          + steady_load
-          + if job.is_bursting(offset, done) { job.load } else { 0 }
+      loads[done]
+        == (old loads)[done] + steady + if job.is_bursting(offset, done) { burst } else { 0 }
     }
 
-    @loads[tick] += steady_load + if since_start < burst_length { job.load } else { 0 }
+    loads[tick] += steady + if since_start < burst_length { burst } else { 0 }
     since_start = next_phase(since_start, job.period)
   }
 }

@@ -70,6 +70,17 @@ pub spec fn ends_with_best(placements: [Placement]) -> Bool {
   }
 }
 
+// Whether each job after the first `earlier` gave the lowest peak with the jobs before it, and also
+// met the lowest load, then the least in total, and then was the earliest.
+pub spec fn are_best_after(earlier: Int, placements: [Placement]) -> Bool {
+  every at, placed in placements {
+    if at >= earlier {
+      gives_lowest_peak(placements[..at], placed.job, placed.offset)
+        and ends_with_best(placements[..at + 1])
+    }
+  }
+}
+
 pub spec fn loads_of(placements: [Placement], cycle: Int) -> [Int] {
   range_list(0, cycle).map(tick => combined_load(placements, tick))
 }
@@ -100,21 +111,35 @@ Refusal is Shown {
   }
 }
 
+// Says why the job with this name couldn't be moved or removed.
+pub data ChangeRefusal { name: Text, reason: ChangeReason }
+
+pub type ChangeReason =
+  | unknown_name
+  // This holds the offset that was asked for.
+  | offset_not_permitted(Int)
+
+ChangeRefusal is Shown {
+  fn text(self) -> Text {
+    problem = match @reason {
+      :unknown_name => "no job has that name"
+      :offset_not_permitted(offset) => "it doesn't permit offset {offset}"
+    }
+
+    "can't change job \"{@name}\": {problem}"
+  }
+}
+
 pub type Schedule {
   pub readonly max_cycle: CycleLimit,
-  // These are in the order that they were placed.
+  // These are in the order that they were added.
   pub readonly placements: List<Placement> = [],
-  offsets_by_name: Map<Text, Int> = Map(),
+  // Where each job is in `placements`.
+  positions: Map<Text, Int> = Map(),
   profile: Profile = Profile.new(),
 }
   // Every job has an offset that it permits.
   claim every placed in @placements { placed.job.permits(placed.offset) }
-  // Each gave the lowest peak with the jobs before it.
-  claim every index, placed in @placements {
-    gives_lowest_peak(@placements[..index], placed.job, placed.offset)
-  }
-  // Each also met the lowest load, then the least in total, and then was the earliest.
-  claim every count in 1..=@placements.size { ends_with_best(@placements[..count]) }
   // The cycle is the least common multiple of the periods, and is within the limit.
   claim is_cycle_of(@placements, @profile.cycle())
   claim @profile.cycle() <= @max_cycle
@@ -123,16 +148,13 @@ pub type Schedule {
   claim @placements.all_distinct(placed => placed.job.name)
   // The total, the index and the profile all agree with the placements.
   claim @profile.total_height == @placements.sum(placed => placed.job.exact_height())
-  claim every placed in @placements { @offsets_by_name.get(placed.job.name) == placed.offset }
-  claim every name, _ in @offsets_by_name {
-    any placed in @placements { placed.job.name == name }
+  claim every at, placed in @placements { @positions.get(placed.job.name) == at }
+  claim every name, at in @positions {
+    0 <= at < @placements.size and @placements[at].job.name == name
   }
   claim every tick: Int { @profile.load_at(tick) == combined_load(@placements, tick) }
-  // No job ever moves or is dropped.
-  claim every method {
-    (old @placements).is_prefix_of(@placements)
-      and every name, offset in old @offsets_by_name { @offsets_by_name.get(name) == offset }
-  }
+  // No other call moves or drops a job.
+  claim every method except [move] { (old @placements).is_prefix_of(@placements) }
 
 pub fn Schedule.new(max_cycle: CycleLimit = default_max_cycle) -> Schedule {
   claim result.max_cycle == max_cycle and result.placements.is_empty()
@@ -149,10 +171,14 @@ pub fn Schedule.add(edit self, take job: Job) -> Int fails Refusal {
   }
 
   claim if succeeds { @offset_of((old job).name) == result }
+  claim if succeeds {
+    gives_lowest_peak(old @placements, old job, result) and ends_with_best(@placements)
+  }
+
   claim succeeds == (old self).accepts(old job)
   claim if fails Refusal(refusal) { (old self).explains(refusal, [], old job) }
 
-  cycle = admit(job, @offsets_by_name.has(job.name), @cycle(), @profile.total_height, @max_cycle)
+  cycle = admit(job, @positions.has(job.name), @cycle(), @profile.total_height, @max_cycle)
   prove repeat_after(@placements, cycle) and cycle % job.period == 0
   @profile.stretch_to(cycle)
   offset = @profile.best_offset(job)
@@ -169,7 +195,7 @@ pub fn Schedule.add(edit self, take job: Job) -> Int fails Refusal {
   prove grown[..grown.size - 1] == @placements
   prove ends_with_best(grown)
   @profile.add(job, offset)
-  @offsets_by_name[job.name] = offset
+  @positions[job.name] = @placements.size
   proof distinct_push(@placements, Placement { job, offset }, placed => placed.job.name)
   @placements.push(Placement { job, offset })
   offset
@@ -242,6 +268,8 @@ pub fn Schedule.add_all(edit self, batch: [Job]) -> List<Int> fails Refusal {
     every index, job in batch { @placements.has(Placement { job, offset: result[index] }) }
   }
 
+  claim if succeeds { are_best_after((old @placements).size, @placements) }
+
   // It's refused just when it has to be, and the refusal is about the first job that can't go in.
   claim succeeds == (old self).accepts_all(batch)
   claim if fails Refusal(refusal) { (old self).explains_batch(refusal, batch) }
@@ -259,6 +287,7 @@ pub fn Schedule.add_all(edit self, batch: [Job]) -> List<Int> fails Refusal {
   for done, index in order {
     // The queue has gone in up to here, so `add` agrees with `admit_all` about the next job.
     invariant offsets.size == batch.size and has_added(before, self, queue[..done])
+    invariant are_best_after(before.placements.size, @placements)
     invariant every placed in order[..done] {
       @placements.has(Placement { job: batch[placed], offset: offsets[placed] })
     }
@@ -286,7 +315,7 @@ fn Schedule.admit_all(self, batch: [Job]) -> List<Int> fails Refusal {
       and sums_up(self, queue[..done], names, cycle, total_height)
 
     job = batch[index]
-    is_name_taken = @offsets_by_name.has(job.name) or names.has(job.name)
+    is_name_taken = @positions.has(job.name) or names.has(job.name)
     proof summary_decides(self, queue[..done], names, cycle, total_height, job)
     prove queue[..done + 1] == queue[..done] + [job]
     cycle = admit(job, is_name_taken, cycle, total_height, @max_cycle) catch refusal {
@@ -349,6 +378,46 @@ fn common_cycle(cycle: Ticks, period: Ticks, limit: CycleLimit) -> Int? {
   if common <= limit { common } else { none }
 }
 
+// Gives the job any offset that it permits, even one that raises the peak.
+pub fn Schedule.move(edit self, name: Str, offset: Int) fails ChangeRefusal {
+  claim succeeds
+    == any placed in old @placements { placed.job.name == name and placed.job.permits(offset) }
+
+  claim if succeeds { @placements == with_move(old @placements, name, offset) }
+  claim if fails { identical(self, old self) }
+  claim if fails ChangeRefusal(refusal) {
+    refusal.name == name
+      and refusal.reason
+        == if (old self).has_job(name) {
+          ChangeReason.offset_not_permitted(offset)
+        } else {
+          ChangeReason.unknown_name
+        }
+  }
+
+  at = @positions.get(name) else fail ChangeRefusal { name, reason: :unknown_name }
+  if not @placements[at].job.permits(offset) {
+    fail ChangeRefusal { name, reason: :offset_not_permitted(offset) }
+  }
+
+  @profile.remove(@placements[at].job, @placements[at].offset)
+  @profile.add(@placements[at].job, offset)
+  @placements[at].offset = offset
+}
+
+pub spec fn Schedule.has_job(self, name: Str) -> Bool {
+  any placed in @placements { placed.job.name == name }
+}
+
+// The same jobs in the same order, and only the one with this name has another offset.
+pub spec fn with_move(placements: [Placement], name: Str, offset: Int) -> [Placement] {
+  placements.map(placed => if placed.job.name == name {
+    Placement { ..placed, offset }
+  } else {
+    placed
+  })
+}
+
 pub fn Schedule.offset_of(self, name: Str) -> Int? {
   claim if result is some(offset) {
     any placed in @placements { placed.job.name == name and placed.offset == offset }
@@ -356,7 +425,7 @@ pub fn Schedule.offset_of(self, name: Str) -> Int? {
     every placed in @placements { placed.job.name != name }
   }
 
-  @offsets_by_name.get(name)
+  @placements[try @positions.get(name)].offset
 }
 
 // The number of ticks after which all the jobs repeat together.

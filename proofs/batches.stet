@@ -122,7 +122,7 @@ proof fn summary_decides(
 ) {
   require sums_up(schedule, ahead, names, cycle, total_height), schedule.has_names_for(ahead)
   claim schedule.has_names_for(ahead + [job])
-    == not (schedule.offsets_by_name.has(job.name) or names.has(job.name))
+    == not (schedule.positions.has(job.name) or names.has(job.name))
   claim schedule.has_cycle_for(ahead + [job])
     == any ticks in 1..=schedule.max_cycle { ticks % cycle == 0 and ticks % job.period == 0 }
   claim schedule.has_room_for(ahead + [job])

@@ -1,0 +1,69 @@
+// Moving and removing jobs.
+import stagger { ChangeReason, ChangeRefusal, Job, Peak, Schedule, Share }
+
+fn places(schedule: Schedule) -> List<Text> {
+  schedule.placements.map(placed => "{placed.job.name} at {placed.offset}")
+}
+
+fn night_and_pin() -> Schedule {
+  var schedule = Schedule.new()
+  batch = [Job("night", 24, 2, 3, :between(22, 2)), Job("pin", 24, 1, 1, :fixed(5))]
+  expect schedule.add_all(batch) == [0, 5]
+  schedule
+}
+
+test "a move to an offset that isn't permitted is refused, and changes nothing" {
+  var schedule = night_and_pin()
+  (name, offset) = each(
+    ("night", 3),
+    ("night", 24),
+    ("night", -1),
+    ("night", Int.min_value()),
+    ("night", Int.max_value()),
+    ("pin", 6),
+  )
+
+  reason = ChangeReason.offset_not_permitted(offset)
+  expect schedule.move(name, offset) fails ChangeRefusal { name, reason }
+  expect schedule == night_and_pin()
+}
+
+test "an unknown name is refused, and changes nothing" {
+  var schedule = night_and_pin()
+  expect schedule.move("ghost", 0) fails ChangeRefusal { name: "ghost", reason: :unknown_name }
+  expect schedule == night_and_pin()
+}
+
+test "a job may be moved to where it is" {
+  var schedule = night_and_pin()
+  schedule.move("pin", 5)
+  expect schedule == night_and_pin()
+}
+
+test "a moved job keeps its position and its offsets, and later jobs steer round it" {
+  var schedule = night_and_pin()
+  schedule.move("night", 23)
+  expect schedule.load_at(0) == 3 and schedule.load_at(1) == 0
+  expect schedule.add(Job("late", 24, 1, 1, :between(23, 1))) == 1
+  expect places(schedule) == ["pin at 5", "night at 23", "late at 1"]
+  expect schedule.placements[1].job.offsets == :between(22, 2)
+}
+
+test "a move may raise the peak, even to the largest Int" {
+  var schedule = Schedule.new()
+  rest = Int.max_value() - 1
+  expect schedule.add_all([Job("a", 4, 1, load: rest), Job("b", 4, 1)]) == [0, 1]
+  schedule.move("a", 1)
+  shares: List<Share> = [Share { name: "a", load: rest }, Share { name: "b", load: 1 }]
+  expect schedule.peak() == Peak { load: Int.max_value(), tick: 1, jobs: shares }
+}
+
+test "a refused change's message names the job and the reason" {
+  (reason, words) = each(
+    (ChangeReason.unknown_name, "no job has that name"),
+    (ChangeReason.offset_not_permitted(-1), "it doesn't permit offset -1"),
+  )
+
+  refusal = ChangeRefusal { name: "sync", reason }
+  expect "{refusal}" == `can't change job "sync": ` + words
+}

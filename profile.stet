@@ -46,6 +46,17 @@ internal fn Profile.stretch_to(edit self, cycle: Int) {
   }
 }
 
+// Describes the same loads over a shorter cycle, after which they repeat.
+internal fn Profile.shrink_to(edit self, cycle: Int) {
+  require 1 <= cycle <= @cycle(), @cycle() % cycle == 0
+  proved require every tick: Int { @load_at(tick) == @load_at(phase_of(tick, cycle)) }
+  claim @cycle() == cycle and @total_height == old @total_height
+  claim every tick: Int { @load_at(tick) == (old self).load_at(tick) }
+
+  // Unlike truncating, this gives the memory back.
+  if cycle < @cycle() { @loads = copy @loads[..cycle] }
+}
+
 internal fn Profile.add(edit self, job: Job, offset: Int) {
   require @cycle() % job.period == 0, 0 <= offset < job.period
   require job.height() <= Int.max_value() - @total_height

@@ -154,7 +154,7 @@ pub type Schedule {
   }
   claim every tick: Int { @profile.load_at(tick) == combined_load(@placements, tick) }
   // No other call moves or drops a job.
-  claim every method except [move] { (old @placements).is_prefix_of(@placements) }
+  claim every method except [move, remove] { (old @placements).is_prefix_of(@placements) }
 
 pub fn Schedule.new(max_cycle: CycleLimit = default_max_cycle) -> Schedule {
   claim result.max_cycle == max_cycle and result.placements.is_empty()
@@ -403,6 +403,46 @@ pub fn Schedule.move(edit self, name: Str, offset: Int) fails ChangeRefusal {
   @profile.remove(@placements[at].job, @placements[at].offset)
   @profile.add(@placements[at].job, offset)
   @placements[at].offset = offset
+}
+
+// Takes the job out, with its load. The cycle becomes that of the jobs that remain.
+pub fn Schedule.remove(edit self, name: Str) fails ChangeRefusal {
+  claim succeeds == (old self).has_job(name)
+  claim if succeeds {
+    any at, placed in old @placements {
+      placed.job.name == name and @placements == (old @placements).without(at)
+    }
+  }
+
+  claim if succeeds { not @has_job(name) }
+  claim if fails { identical(self, old self) }
+  claim if fails ChangeRefusal(refusal) { refusal.name == name and refusal.reason == :unknown_name }
+
+  at = @positions.get(name) else fail ChangeRefusal { name, reason: :unknown_name }
+  removed = @placements.remove(at)
+  @positions.swap_remove(name)
+  for _, edit position in @positions {
+    if position > at { position -= 1 }
+  }
+
+  @profile.remove(removed.job, removed.offset)
+  @profile.shrink_to(cycle_of(@placements, @profile.cycle()))
+}
+
+// Returns the least common multiple of the periods, given a common multiple.
+fn cycle_of(placements: [Placement], multiple: CycleLimit) -> Int {
+  proved require repeat_after(placements, multiple)
+  claim is_cycle_of(placements, result) and result <= multiple
+
+  var cycle: Ticks = 1
+  for done, placed in placements {
+    invariant is_cycle_of(placements[..done], cycle) and cycle <= multiple
+
+    cycle = common_cycle(cycle, placed.job.period, multiple)
+      else panic("every period divides the multiple")
+  }
+
+  cycle
 }
 
 pub spec fn Schedule.has_job(self, name: Str) -> Bool {

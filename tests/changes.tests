@@ -1,5 +1,5 @@
 // Moving and removing jobs.
-import stagger { ChangeReason, ChangeRefusal, Job, Peak, Schedule, Share }
+import stagger { ChangeReason, ChangeRefusal, Job, Peak, Refusal, Schedule, Share }
 
 fn places(schedule: Schedule) -> List<Text> {
   schedule.placements.map(placed => "{placed.job.name} at {placed.offset}")
@@ -31,6 +31,7 @@ test "a move to an offset that isn't permitted is refused, and changes nothing" 
 test "an unknown name is refused, and changes nothing" {
   var schedule = night_and_pin()
   expect schedule.move("ghost", 0) fails ChangeRefusal { name: "ghost", reason: :unknown_name }
+  expect schedule.remove("ghost") fails ChangeRefusal { name: "ghost", reason: :unknown_name }
   expect schedule == night_and_pin()
 }
 
@@ -56,6 +57,37 @@ test "a move may raise the peak, even to the largest Int" {
   schedule.move("a", 1)
   shares: List<Share> = [Share { name: "a", load: rest }, Share { name: "b", load: 1 }]
   expect schedule.peak() == Peak { load: Int.max_value(), tick: 1, jobs: shares }
+}
+
+test "a removed job gives up its load, its name and its part in the cycle" {
+  var schedule = Schedule.new(max_cycle: 30)
+  jobs = [Job("a", 4, 1, 2), Job("b", 7, 1, 5), Job("c", 4, 1, 1)]
+  expect [schedule.add(jobs[0]), schedule.add(jobs[1]), schedule.add(jobs[2])] == [0, 0, 1]
+  expect schedule.cycle() == 28
+  expect schedule.add(Job("d", 5, 1, 1)) fails Refusal { name: "d", reason: :cycle_too_long(30) }
+
+  schedule.remove("b")
+  expect schedule.offset_of("a") == 0 and schedule.offset_of("c") == 1
+  expect schedule.offset_of("b") is none and schedule.cycle() == 4
+  expect schedule.peak() == Peak { load: 2, tick: 0, jobs: [Share { name: "a", load: 2 }] }
+
+  expect schedule.add(Job("b", 5, 1, 1)) == 0
+  expect places(schedule) == ["a at 0", "c at 1", "b at 0"] and schedule.cycle() == 20
+  shares: List<Share> = [Share { name: "a", load: 2 }, Share { name: "b", load: 1 }]
+  expect schedule.peak() == Peak { load: 3, tick: 0, jobs: shares }
+
+  for name in ["a", "b", "c"] { schedule.remove(name) }
+  expect schedule.cycle() == 1 and schedule.peak() == Peak { load: 0, tick: 0, jobs: [] }
+  expect schedule == Schedule.new(max_cycle: 30)
+}
+
+test "a removed job leaves room for as much load again" {
+  var schedule = Schedule.new()
+  _ = schedule.add(Job("huge", 2, 3, load: Int.max_value() / 2))
+  next = Job("next", 3, 1, load: Int.max_value())
+  expect schedule.add(next) fails Refusal { name: "next", reason: :total_load_too_large }
+  schedule.remove("huge")
+  expect schedule.add(next) == 0
 }
 
 test "a refused change's message names the job and the reason" {

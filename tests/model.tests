@@ -1,5 +1,5 @@
-import stagger { Job, Offsets, Refusal, Schedule, Share }
-import ./plain { DrawnJobs, highest, horizon, idle, named, permitted, with_runs }
+import stagger { ChangeRefusal, Job, Offsets, Placement, Refusal, Schedule, Share }
+import ./plain { DrawnJobs, Pick, highest, horizon, idle, named, permitted, with_runs }
 
 test "each job gets a permitted offset with the lowest peak, and no other moves" (
   drawn: DrawnJobs,
@@ -144,4 +144,80 @@ test "a schedule comes back from its saved offsets" (drawn: DrawnJobs) {
   }))
 
   for tick in 0..horizon { expect restored.load_at(tick) == schedule.load_at(tick) }
+}
+
+fn loads_of(placements: [Placement]) -> List<Int> {
+  var loads = idle()
+  for placed in placements { loads = with_runs(loads, placed.job, placed.offset) }
+  loads
+}
+
+fn offset_if_added(placements: [Placement], job: Job) -> Int {
+  loads = loads_of(placements)
+  permitted(job).min_by(offset => (loads_met(loads, job, offset), offset))
+    else panic("no offset is permitted")
+}
+
+// The first pick chooses a job, and a move's second chooses an offset.
+type Change = add(Pick) | move(Pick, Pick) | remove(Pick)
+type Changes = List<Change> where it.size <= 12
+
+test "after any additions, moves and removals, the schedule is that of the jobs that remain" (
+  drawn: DrawnJobs,
+  changes: Changes,
+) {
+  jobs = named(drawn, "job") + [Job("spare", 8, 3)]
+  var schedule = Schedule.new()
+  _ = schedule.add_all(jobs)
+  var model = copy schedule.placements
+  for change in changes {
+    job = match change {
+      :add(pick) | :move(pick, _) | :remove(pick) => jobs[pick % jobs.size]
+    }
+
+    name = job.name
+    match (change, model.find_where(placed => placed.job.name == name)) {
+      (:add(_), none) => {
+        offset = offset_if_added(model, job)
+        expect schedule.add(job) == offset
+        model.push(Placement { job, offset })
+      }
+      (:add(_), some(_)) => expect schedule.add(job) fails Refusal { name, reason: :duplicate_name }
+      (:move(_, pick), some(at)) => {
+        // This includes one offset on each side of the period.
+        offset = (pick + 1) % (job.period + 2) - 1
+        if permitted(job).has(offset) {
+          schedule.move(name, offset)
+          model[at].offset = offset
+        } else {
+          refusal = ChangeRefusal { name, reason: :offset_not_permitted(offset) }
+          expect schedule.move(name, offset) fails refusal
+        }
+      }
+      (:move(_, offset), none) => {
+        expect schedule.move(name, offset) fails ChangeRefusal { name, reason: :unknown_name }
+      }
+      (:remove(_), some(at)) => {
+        schedule.remove(name)
+        model.remove(at)
+      }
+      (:remove(_), none) => {
+        expect schedule.remove(name) fails ChangeRefusal { name, reason: :unknown_name }
+      }
+    }
+
+    expect schedule.placements == model
+    for one in jobs {
+      expect schedule.offset_of(one.name)
+        == model.first_where(placed => placed.job.name == one.name)?.offset
+    }
+
+    loads = loads_of(model)
+    expect List.filled_by(horizon, tick => schedule.load_at(tick)) == loads
+    peak = schedule.peak()
+    expect peak.load == highest(loads) and peak.tick == loads.find(peak.load)
+    cycles = List.filled_by(horizon, index => index + 1)
+    expect schedule.cycle()
+      == cycles.first_where(cycle => model.all(placed => cycle % placed.job.period == 0))
+  }
 }

@@ -35,6 +35,25 @@ internal fn Profile.peak_tick(self) -> Int {
   peak
 }
 
+// The highest load, and how many ticks of the cycle have it. The lower score is the better.
+internal data Score { peak: Int, ticks: Int }
+
+pub Score is Ordered
+
+internal fn Profile.score(self) -> Score {
+  var peak = 0, ticks = 0
+  for load in @loads {
+    if load > peak {
+      peak = load
+      ticks = 0
+    }
+
+    ticks += Int(load == peak)
+  }
+
+  Score { peak, ticks }
+}
+
 // Describes the same loads over a longer cycle.
 internal fn Profile.stretch_to(edit self, cycle: Int) {
   require cycle >= 1, cycle % @cycle() == 0

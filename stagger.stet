@@ -7,7 +7,7 @@ pub module
 must not panic
 must terminate
 
-part proofs/batches
+part planning, proofs/batches
 
 import ./collisions
 import ./job as jobs

@@ -78,6 +78,7 @@ test "a removed job gives up its load, its name and its part in the cycle" {
 
   for name in ["a", "b", "c"] { schedule.remove(name) }
   expect schedule.cycle() == 1 and schedule.peak() == Peak { load: 0, tick: 0, jobs: [] }
+  expect schedule.plan_moves(3).is_empty()
   expect schedule == Schedule.new(max_cycle: 30)
 }
 

@@ -1,4 +1,4 @@
-import stagger { ChangeRefusal, Job, Offsets, Placement, Refusal, Schedule, Share }
+import stagger { ChangeRefusal, Job, Move, Offsets, Placement, Refusal, Schedule, Share }
 import ./plain { DrawnJobs, Pick, highest, horizon, idle, named, permitted, with_runs }
 
 test "each job gets a permitted offset with the lowest peak, and no other moves" (
@@ -133,6 +133,7 @@ test "writing the permitted offsets in another way changes no offset" (
   batch = named(drawn, "job")
   expect other.add_all(batch.map(job => rewritten(job, as_list))) == schedule.add_all(batch)
   expect other.peak() == schedule.peak()
+  expect other.plan_moves(3) == schedule.plan_moves(3)
 }
 
 test "a schedule comes back from its saved offsets" (drawn: DrawnJobs) {
@@ -220,4 +221,84 @@ test "after any additions, moves and removals, the schedule is that of the jobs 
     expect schedule.cycle()
       == cycles.first_where(cycle => model.all(placed => cycle % placed.job.period == 0))
   }
+}
+
+// The peak, and how many ticks have it.
+fn score_of(placements: [Placement]) -> (Int, Int) {
+  loads = loads_of(placements)
+  peak = highest(loads)
+  (peak, loads.count(load => load == peak))
+}
+
+data Attempt { score: (Int, Int), move: Move, placements: List<Placement> }
+
+fn attempt(placements: [Placement], at: Int) -> Attempt {
+  var moved = copy placements
+  placed = moved.remove(at)
+  to = offset_if_added(moved, placed.job)
+  moved.insert(at, Placement { job: placed.job, offset: to })
+  score = score_of(moved)
+  move = Move { name: placed.job.name, from: placed.offset, to, peak: score.0 }
+  Attempt { score, move, placements: moved }
+}
+
+// This follows the four steps in README.md, and tries every job at every step.
+fn plain_plan(start: [Placement], max_moves: Int) -> List<Move> {
+  var placements = copy start, moves = List<Move>()
+  while moves.size < max_moves {
+    attempts = List.filled_by(placements.size, at => attempt(placements, at))
+    best = attempts.min_by(one => (one.score, one.move.name[..])) else break
+    if best.score >= score_of(placements) { break }
+    moves.push(best.move)
+    placements = best.placements
+  }
+
+  while moves.last() is some(last) {
+    before = moves.get(moves.size - 2)?.peak else score_of(start).0
+    if last.peak < before { break }
+    moves.pop()
+  }
+
+  moves
+}
+
+// The jobs go in against the order of their names. Each is then moved to one of its first `spread`
+// permitted offsets, so a small spread piles them up.
+fn lumpy(jobs: [Job], spread: Int) -> Schedule {
+  var schedule = Schedule.new()
+  for index, job in reverse jobs {
+    _ = schedule.add(job)
+    offsets = permitted(job)
+    schedule.move(job.name, offsets[index * 37 % spread % offsets.size])
+  }
+
+  schedule
+}
+
+type MoveLimit = Int where -1 <= it <= 6
+
+test "a plan is what trying every job at every step gives" (
+  drawn: DrawnJobs,
+  spread: SmallLimit,
+  limit: MoveLimit,
+) {
+  schedule = lumpy(named(drawn, "job"), spread)
+  expect schedule.plan_moves(limit) == plain_plan(schedule.placements, limit)
+}
+
+test "a plan's moves are accepted, give their peaks, never raise it and end by lowering it" (
+  drawn: DrawnJobs,
+  spread: SmallLimit,
+) {
+  var schedule = lumpy(named(drawn, "job"), spread)
+  plan = schedule.plan_moves(Int.max_value())
+  for done, move in plan {
+    before = schedule.peak().load
+    expect schedule.offset_of(move.name) == move.from and move.from != move.to
+    schedule.move(move.name, move.to)
+    expect schedule.peak().load == move.peak <= before
+    expect move.peak < before or done + 1 < plan.size
+  }
+
+  expect schedule.plan_moves(Int.max_value()).is_empty()
 }

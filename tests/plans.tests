@@ -1,0 +1,89 @@
+// Planning moves.
+import stagger { Job, Move, Schedule }
+
+fn move(name: Str, from: Int, to: Int, peak: Int) -> Move { Move { name, from, to, peak } }
+
+test "a plan changes nothing, and making its move lowers the peak" {
+  var schedule = Schedule.new()
+  batch = [Job("big", 60, 20, 5), Job("billing", 60, 10, 4, :between(0, 5))]
+  expect schedule.add_all(batch) == [0, 0]
+  expect schedule.plan_moves(5) == [move("big", 0, 10, 5)]
+  expect schedule.plan_moves(each(0, -1, Int.min_value())).is_empty()
+  expect schedule.peak().load == 9
+
+  schedule.move("big", 10)
+  expect schedule.peak().load == 5 and schedule.peak().tick == 10
+  expect schedule.placements.map(placed => "{placed.job.name} at {placed.offset}")
+    == ["big at 10", "billing at 0"]
+  expect schedule.plan_moves(5).is_empty()
+}
+
+test "a plan's limit may be the largest Int" {
+  var schedule = Schedule.new()
+  expect schedule.add_all([Job("a", 4, 1, 3), Job("b", 4, 1, 3), Job("c", 2, 1, 2)]) == [0, 1, 0]
+  expect schedule.peak().load == 5
+  expect schedule.plan_moves(Int.max_value()) == [move("a", 0, 3, 3)]
+}
+
+test "the move that leaves the lowest peak goes first, and names settle a tie" {
+  var schedule = Schedule.new()
+  names = ["a", "b", "c", "d"]
+  _ = schedule.add_all(names.map(name => Job(name, 60, 10, if name == "d" { 6 } else { 4 })))
+  for name in names { schedule.move(name, 0) }
+  expect schedule.peak().load == 18
+
+  moves = [move("d", 0, 10, 12), move("a", 0, 20, 8), move("b", 0, 30, 6)]
+  expect schedule.plan_moves(10) == moves
+  expect schedule.plan_moves(2) == moves[..2]
+}
+
+test "a move that only leaves fewer ticks at the peak is kept if a later one lowers it" {
+  var schedule = Schedule.new()
+  _ = schedule.add_all([
+    Job("p", 12, 2, 3, :fixed(0)),
+    Job("q", 12, 2, 3, :fixed(6)),
+    Job("x", 12, 1, 2),
+    Job("y", 12, 2, 2),
+  ])
+
+  schedule.move("x", 0)
+  schedule.move("y", 6)
+  expect schedule.peak().load == 5
+  expect List.filled_by(12, tick => tick).filter(tick => schedule.load_at(tick) == 5) == [0, 6, 7]
+  expect schedule.plan_moves(1).is_empty()
+  expect schedule.plan_moves(2) == [move("y", 6, 2, 5), move("x", 0, 4, 3)]
+}
+
+test "the moves after the last one that lowers the peak are dropped" {
+  var schedule = Schedule.new()
+  _ = schedule.add_all([
+    Job("p", 12, 2, 3, :fixed(0)),
+    Job("q", 12, 2, 5, :fixed(6)),
+    Job("x", 12, 1, 2),
+    Job("z", 12, 1, 4),
+  ])
+
+  schedule.move("x", 0)
+  schedule.move("z", 6)
+  expect schedule.peak().load == 9
+  expect schedule.plan_moves(10) == [move("z", 6, 2, 5)]
+}
+
+test "names are compared byte for byte, whichever job was added first" {
+  (first, second) = each(("", "a"), ("Z", "a"), ("job 10", "job 9"), ("z", "é"))
+  var schedule = Schedule.new()
+  for name in each([first, second], [second, first]) {
+    _ = schedule.add(Job(name, 2, 1))
+    schedule.move(name, 0)
+  }
+
+  expect schedule.plan_moves(1) == [move(first, 0, 1, 1)]
+}
+
+test "a plan copes with a peak of the largest Int" {
+  var schedule = Schedule.new()
+  rest = Int.max_value() - 1
+  _ = schedule.add_all([Job("a", 4, 2, rest), Job("b", 4, 1)])
+  schedule.move("b", 0)
+  expect schedule.plan_moves(2) == [move("a", 0, 1, rest)]
+}

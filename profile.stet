@@ -195,7 +195,7 @@ internal fn Profile.best_offset(self, job: Job) -> Int {
 
 // A tick's phase is its place in a period. A job treats all the ticks of one phase alike, so the
 // search only needs the highest load and the total load of each phase.
-fn Profile.highs_by_phase(self, period: Int) -> List<Int> {
+internal fn Profile.highs_by_phase(self, period: Int) -> List<Int> {
   require 1 <= period <= @cycle()
   claim are_highs_by_phase(@loads, period, result)
 
@@ -230,7 +230,7 @@ fn Profile.totals_by_phase(self, period: Int) -> List<i128> {
 }
 
 // This saves a division at every tick.
-fn next_phase(phase: Int, period: Int) -> Int {
+internal fn next_phase(phase: Int, period: Int) -> Int {
   require phase < period
 
   if phase + 1 == period { 0 } else { phase + 1 }

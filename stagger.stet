@@ -12,8 +12,9 @@ part planning, proofs/batches
 import ./collisions
 import ./job as jobs
 import ./modular
-import ./profile { Profile }
+import ./profile { Profile, Score }
 import ./ranking
+import ./screen { Screen }
 
 pub type Job = jobs.Job
 pub type Ticks = jobs.Ticks

@@ -103,6 +103,15 @@ internal fn Profile.remove(edit self, job: Job, offset: Int) {
     load_is_steady_plus_burst(job, offset, tick)
   }
 
+  prove every tick, load in @loads {
+    0
+      <= load - job.steady_load() - (if job.is_bursting(offset, tick) { job.load } else { 0 })
+      <= @total_height - job.exact_height()
+  } by {
+    load_is_steady_plus_burst(job, offset, tick)
+    prove @load_at(tick) == load
+  }
+
   @total_height -= job.height()
   add_runs(edit @loads, job, offset, -job.steady_load(), -job.load)
 }
@@ -117,11 +126,18 @@ internal spec fn Profile.includes(self, job: Job, offset: Int) -> Bool {
 // Adds `steady` at every tick, and `burst` on top wherever the job is bursting.
 fn add_runs(edit loads: [Int], job: Job, offset: Int, steady: Int, burst: Int) {
   require 0 <= offset < job.period
+  proved require every tick, load in loads {
+    0 <= load <= Int.max_value()
+      and 0
+        <= load + steady + (if job.is_bursting(offset, tick) { burst } else { 0 })
+        <= Int.max_value()
+  }
 
   burst_length = job.burst_length()
   var since_start = (-offset).floor_mod(job.period)
   for tick in 0..loads.size {
     invariant since_start == phase_of(tick - offset, job.period)
+    invariant every later in tick..loads.size { loads[later] == (old loads)[later] }
     invariant every done in 0..tick {
       loads[done]
         == (old loads)[done] + steady + if job.is_bursting(offset, done) { burst } else { 0 }

@@ -1,8 +1,8 @@
 // Rules that compare separate calls. Each function makes the real calls, and nothing calls it.
 
 import ./stagger {
-  InvalidJob, Job, Placement, Refusal, Schedule, combined_load, ends_with_best, is_cycle_of,
-  is_queue_of, loads_of, repeat_after,
+  InvalidJob, Job, Placement, Refusal, Schedule, are_best_after, combined_load, ends_with_best,
+  is_cycle_of, is_queue_of, loads_of, repeat_after,
 }
 
 // However a batch is listed, either it's always refused or its jobs get the same places.
@@ -19,7 +19,7 @@ pub fn listing_order_is_ignored(schedule: Schedule, batch: [Job], shuffled: [Job
       spec queue = one.placements[earlier..].map(placed => placed.job)
       spec other_queue = other.placements[earlier..].map(placed => placed.job)
       queues_agree(batch, shuffled, queue, other_queue)
-      jobs_decide_offsets(one, other, one.placements.size)
+      jobs_decide_offsets(one.placements, other.placements, earlier, one.placements.size)
     }
   }
 
@@ -33,15 +33,17 @@ proof fn queues_agree(batch: [Job], shuffled: [Job], queue: [Job], other: [Job])
   claim queue == other
 }
 
-proof fn jobs_decide_offsets(one: Schedule, other: Schedule, count: Int) {
-  require 0 <= count <= one.placements.size, one.placements.size == other.placements.size
-  require every at, placed in one.placements { placed.job == other.placements[at].job }
-  claim one.placements[..count] == other.placements[..count]
+proof fn jobs_decide_offsets(one: [Placement], other: [Placement], earlier: Int, count: Int) {
+  require 0 <= earlier <= count <= one.size, one.size == other.size
+  require one[..earlier] == other[..earlier]
+  require are_best_after(earlier, one), are_best_after(earlier, other)
+  require every at, placed in one { placed.job == other[at].job }
+  claim one[..count] == other[..count]
   decreases count
 
-  if count > 0 {
-    jobs_decide_offsets(one, other, count - 1)
-    one_offset_is_best(one.placements[..count], other.placements[..count])
+  if count > earlier {
+    jobs_decide_offsets(one, other, earlier, count - 1)
+    one_offset_is_best(one[..count], other[..count])
   }
 }
 
@@ -113,7 +115,7 @@ pub fn add_all_ignores_way_of_writing(
     spec queue = one.placements[earlier..].map(placed => placed.job)
     spec other_queue = other.placements[earlier..].map(placed => placed.job)
     queues_are_alike(batch, rewritten, queue, other_queue, queue.size)
-    alike_jobs_get_same_offsets(one, other, one.placements.size)
+    alike_jobs_get_same_offsets(one.placements, other.placements, earlier, one.placements.size)
   }
 
   offsets == other_offsets
@@ -133,7 +135,10 @@ pub fn add_ignores_way_of_writing(
   proof alike_batches_are_accepted(one, other, [job], [rewritten])
   offset: Int? = one.add(job) catch _ { none }
   other_offset: Int? = other.add(rewritten) catch _ { none }
-  proof alike_jobs_get_same_offsets(one, other, one.placements.size)
+  prove if offset is not none { are_placed_alike(one.placements, other.placements) } by {
+    one_offset_is_best(one.placements, other.placements)
+  }
+
   offset == other_offset
 }
 
@@ -193,15 +198,22 @@ spec fn place_of_twin(batch: [Job], rewritten: [Job], queue: [Job], other: [Job]
   other.find(rewritten[listed]) else 0
 }
 
-proof fn alike_jobs_get_same_offsets(one: Schedule, other: Schedule, count: Int) {
-  require 0 <= count <= one.placements.size, one.placements.size == other.placements.size
-  require every at, placed in one.placements { are_alike(placed.job, other.placements[at].job) }
-  claim are_placed_alike(one.placements[..count], other.placements[..count])
+proof fn alike_jobs_get_same_offsets(
+  one: [Placement],
+  other: [Placement],
+  earlier: Int,
+  count: Int,
+) {
+  require 0 <= earlier <= count <= one.size, one.size == other.size
+  require are_placed_alike(one[..earlier], other[..earlier])
+  require are_best_after(earlier, one), are_best_after(earlier, other)
+  require every at, placed in one { are_alike(placed.job, other[at].job) }
+  claim are_placed_alike(one[..count], other[..count])
   decreases count
 
-  if count > 0 {
-    alike_jobs_get_same_offsets(one, other, count - 1)
-    one_offset_is_best(one.placements[..count], other.placements[..count])
+  if count > earlier {
+    alike_jobs_get_same_offsets(one, other, earlier, count - 1)
+    one_offset_is_best(one[..count], other[..count])
   }
 }
 

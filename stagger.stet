@@ -7,7 +7,7 @@ pub module
 must not panic
 must terminate
 
-part planning, proofs/batches
+part planning, proofs/batches, proofs/changes
 
 import ./collisions
 import ./job as jobs
@@ -401,9 +401,19 @@ pub fn Schedule.move(edit self, name: Str, offset: Int) fails ChangeRefusal {
     fail ChangeRefusal { name, reason: :offset_not_permitted(offset) }
   }
 
+  proof profile_includes_job(self, at)
+  spec before = @placements
   @profile.remove(@placements[at].job, @placements[at].offset)
   @profile.add(@placements[at].job, offset)
   @placements[at].offset = offset
+  prove @placements == before.with_item_at(at, Placement { job: before[at].job, offset })
+  prove every tick: Int { @profile.load_at(tick) == combined_load(@placements, tick) } by {
+    load_with_offset(before, at, offset, tick)
+  }
+
+  prove every ticks: Int {
+    repeat_after(@placements, ticks) == repeat_after(before, ticks)
+  }
 }
 
 // Takes the job out, with its load. The cycle becomes that of the jobs that remain.
@@ -420,14 +430,33 @@ pub fn Schedule.remove(edit self, name: Str) fails ChangeRefusal {
   claim if fails ChangeRefusal(refusal) { refusal.name == name and refusal.reason == :unknown_name }
 
   at = @positions.get(name) else fail ChangeRefusal { name, reason: :unknown_name }
+  proof profile_includes_job(self, at)
+  spec before = @placements
+  prove repeat_after(before, @profile.cycle())
   removed = @placements.remove(at)
+  prove @placements == before.without(at)
+  proof distinct_without(before, at, placed => placed.job.name)
+  proof sum_without(before, at, placed => placed.job.exact_height())
   @positions.swap_remove(name)
   for _, edit position in @positions {
     if position > at { position -= 1 }
   }
 
   @profile.remove(removed.job, removed.offset)
-  @profile.shrink_to(cycle_of(@placements, @profile.cycle()))
+  prove every tick: Int { @profile.load_at(tick) == combined_load(@placements, tick) } by {
+    load_without(before, at, tick)
+  }
+
+  prove repeat_after(@placements, @profile.cycle())
+  cycle = cycle_of(@placements, @profile.cycle())
+  prove repeat_after(@placements, cycle) and @profile.cycle() % cycle == 0
+  prove every tick: Int {
+    @profile.load_at(tick) == @profile.load_at(modular.phase_of(tick, cycle))
+  } by {
+    load_repeats(@placements, cycle, tick)
+  }
+
+  @profile.shrink_to(cycle)
 }
 
 // Returns the least common multiple of the periods, given a common multiple.
@@ -439,6 +468,8 @@ fn cycle_of(placements: [Placement], multiple: CycleLimit) -> Int {
   for done, placed in placements {
     invariant is_cycle_of(placements[..done], cycle) and cycle <= multiple
 
+    prove repeat_after(placements[..done], multiple)
+    prove multiple % cycle == 0 and multiple % placed.job.period == 0
     cycle = common_cycle(cycle, placed.job.period, multiple)
       else panic("every period divides the multiple")
   }

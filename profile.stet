@@ -41,8 +41,14 @@ internal data Score { peak: Int, ticks: Int }
 pub Score is Ordered
 
 internal fn Profile.score(self) -> Score {
+  claim (result.peak, result.ticks) == ranking.score_of(@loads)
+  claim result.peak >= 0 and 1 <= result.ticks <= @cycle()
+
   var peak = 0, ticks = 0
-  for load in @loads {
+  for done, load in @loads {
+    invariant peak == ranking.peak_of(@loads[..done]) and ticks == @loads[..done].count_of(peak)
+    invariant ticks <= done and (done == 0 or ticks >= 1) and (done > 0 or peak == 0)
+
     if load > peak {
       peak = load
       ticks = 0

@@ -1,5 +1,5 @@
 // The definitions that the claims use for how one offset ranks against another. `loads` is the load
-// that the earlier jobs make at each tick of the common cycle. Nothing here is built.
+// that the other jobs make at each tick of the common cycle. Nothing here is built.
 
 import ./job { Job, most_runs }
 
@@ -41,4 +41,18 @@ pub spec fn highest_met(loads: [Int], job: Job, offset: Int) -> Int {
 
 pub spec fn total_met(loads: [Int], job: Job, offset: Int) -> Int {
   range_list(0, loads.size).sum(tick => if meets(job, offset, tick) { loads[tick] } else { 0 })
+}
+
+// A plan ranks its moves by the loads that they leave: by the peak, and then by how many ticks have
+// it.
+pub spec fn score_of(loads: [Int]) -> (Int, Int) {
+  (peak_of(loads), loads.count_of(peak_of(loads)))
+}
+
+pub spec fn peak_of(loads: [Int]) -> Int {
+  claim result >= 0 and every load in loads { load <= result }
+  claim result == 0 or loads.has(result)
+
+  last = loads.last() else return 0
+  max(peak_of(loads[..loads.size - 1]), last)
 }

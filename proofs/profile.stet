@@ -3,12 +3,12 @@
 
 part of profile
 
-spec fn occurs_in_phase(loads: [Int], period: Int, phase: Int, load: Int) -> Bool {
+internal spec fn occurs_in_phase(loads: [Int], period: Int, phase: Int, load: Int) -> Bool {
   period >= 1
     and any tick in 0..loads.size { phase_of(tick, period) == phase and loads[tick] == load }
 }
 
-spec fn are_highs_by_phase(loads: [Int], period: Int, highs: [Int]) -> Bool {
+internal spec fn are_highs_by_phase(loads: [Int], period: Int, highs: [Int]) -> Bool {
   highs.size == period >= 1
     and (every tick in 0..loads.size { loads[tick] <= highs[phase_of(tick, period)] })
     and every phase in 0..period { occurs_in_phase(loads, period, phase, highs[phase]) }
@@ -24,7 +24,7 @@ spec fn Profile.bursts_reach(self, job: Job, offset: Int, high: Int) -> Bool {
   any tick in 0..@loads.size { job.is_bursting(offset, tick) and @loads[tick] == high }
 }
 
-proof fn burst_is_window(job: Job, offset: Int, tick: Int) {
+internal proof fn burst_is_window(job: Job, offset: Int, tick: Int) {
   require 0 <= offset < job.period
   claim job.is_bursting(offset, tick)
     == windows.covers(offset, job.duration % job.period, job.period, phase_of(tick, job.period))

@@ -8,10 +8,31 @@ pub data Move { name: Text, from: Int, to: Int, peak: Int }
 // Returns at most `max_moves` moves, to be made in order, and doesn't make them. Each is the best
 // after those before it, and the last one lowers the peak.
 pub fn Schedule.plan_moves(self, max_moves: Int) -> List<Move> {
+  claim any steps: List<Move> {
+    are_all_steps(@placements, @cycle(), max_moves, steps)
+      and is_worthwhile_part(result, steps, peak_of(@placements, @cycle()))
+  }
+
+  claim result.size <= max(max_moves, 0) and are_steps(@placements, @cycle(), result)
+  claim if result.last() is some(last) { last.peak < peak_of(@placements, @cycle()) }
+
+  proof profile_has_loads(self)
+  spec cycle = @cycle()
+  spec start = peak_of(@placements, cycle)
   var trial = copy self, moves = List<Move>(), peak = @profile.score().peak, worthwhile = 0
-  for _ in 0..max_moves {
+  while moves.size < max_moves {
+    invariant moves.size <= max(max_moves, 0) and are_steps(@placements, cycle, moves)
+    invariant trial.placements == after_moves(@placements, moves) and trial.cycle() == cycle
+    invariant peak == peak_of(trial.placements, cycle) == peak_after(moves, moves.size, start)
+    invariant 0 <= worthwhile <= moves.size
+      and is_worthwhile_part(moves[..worthwhile], moves, start)
+    invariant peak <= start and (worthwhile == 0 or moves[worthwhile - 1].peak < start)
+
     move = trial.next_move() else break
+    spec before = trial.placements
+    proof next_move_is_sound(before, cycle, move)
     trial.move(move.name, move.to) catch _ { panic("a planned move is permitted") }
+    proof one_more_step(@placements, cycle, moves, move)
     moves.push(move)
     if move.peak < peak {
       peak = move.peak
@@ -19,34 +40,158 @@ pub fn Schedule.plan_moves(self, max_moves: Int) -> List<Move> {
     }
   }
 
-  moves.truncate(worthwhile)
-  moves
+  prove are_all_steps(@placements, cycle, max_moves, moves)
+  proof fewer_steps(@placements, cycle, moves, worthwhile)
+  copy moves[..worthwhile]
+}
+
+// Whether these steps go on until the limit, or until no move would leave a better score.
+pub spec fn are_all_steps(start: [Placement], cycle: Int, max_moves: Int, steps: [Move]) -> Bool {
+  are_steps(start, cycle, steps)
+    and steps.size <= max(max_moves, 0)
+    and (steps.size >= max_moves or has_no_next_move(after_moves(start, steps), cycle))
+}
+
+// Whether each is the next move, once those before it have been made.
+pub spec fn are_steps(start: [Placement], cycle: Int, steps: [Move]) -> Bool {
+  every done, move in steps { is_next_move(after_moves(start, steps[..done]), cycle, move) }
+}
+
+pub spec fn after_moves(start: [Placement], moves: [Move]) -> [Placement] {
+  last = moves.last() else return start
+  with_move(after_moves(start, moves[..moves.size - 1]), last.name, last.to)
+}
+
+// Whether the plan is the steps up to the last one that lowered the peak.
+pub spec fn is_worthwhile_part(plan: [Move], steps: [Move], start_peak: Int) -> Bool {
+  plan.is_prefix_of(steps) and every at, step in steps {
+    lowers = step.peak < peak_after(steps, at, start_peak)
+    if at + 1 == plan.size { lowers } else { at < plan.size or not lowers }
+  }
+}
+
+pub spec fn peak_after(steps: [Move], count: Int, start_peak: Int) -> Int {
+  if steps.get(count - 1) is some(last) { last.peak } else { start_peak }
+}
+
+// Whether this is one of the jobs' own moves, betters the score, and beats those of the other jobs.
+pub spec fn is_next_move(placements: [Placement], cycle: Int, move: Move) -> Bool {
+  score = score_after(placements, cycle, move.name, move.to)
+  is_own_move(placements, cycle, move)
+    and score < score_of(placements, cycle)
+    and every at, other in placements {
+      every offset in 0..other.job.period {
+        if would_get(placements, cycle, at, offset) {
+          other_score = score_after(placements, cycle, other.job.name, offset)
+          score < other_score or (score == other_score and move.name <= other.job.name)
+        }
+      }
+    }
+}
+
+pub spec fn has_no_next_move(placements: [Placement], cycle: Int) -> Bool {
+  every at, placed in placements {
+    every offset in 0..placed.job.period {
+      if would_get(placements, cycle, at, offset) {
+        score_after(placements, cycle, placed.job.name, offset) >= score_of(placements, cycle)
+      }
+    }
+  }
+}
+
+// Whether this takes a job from its offset to the one that it would get, and states the true peak.
+pub spec fn is_own_move(placements: [Placement], cycle: Int, move: Move) -> Bool {
+  move.peak == peak_of(with_move(placements, move.name, move.to), cycle)
+    and any at, placed in placements {
+      placed.job.name == move.name
+        and placed.offset == move.from
+        and would_get(placements, cycle, at, move.to)
+    }
+}
+
+// Whether the job at this position would get this offset if it were added to all the others.
+pub spec fn would_get(placements: [Placement], cycle: Int, at: Int, offset: Int) -> Bool {
+  0 <= at < placements.size
+    and ranking.is_best(loads_of(placements.without(at), cycle), placements[at].job, offset)
+}
+
+pub spec fn score_after(placements: [Placement], cycle: Int, name: Str, offset: Int) -> (Int, Int) {
+  score_of(with_move(placements, name, offset), cycle)
+}
+
+pub spec fn score_of(placements: [Placement], cycle: Int) -> (Int, Int) {
+  ranking.score_of(loads_of(placements, cycle))
+}
+
+pub spec fn peak_of(placements: [Placement], cycle: Int) -> Int {
+  ranking.peak_of(loads_of(placements, cycle))
 }
 
 // Of the moves that take a job to where it would be added now, returns the one that leaves the best
 // score, and then has the first name. It's none if no such move betters the score.
 fn Schedule.next_move(self) -> Move? {
+  claim if result is some(move) {
+    is_next_move(@placements, @cycle(), move)
+  } else {
+    has_no_next_move(@placements, @cycle())
+  }
+
+  proof profile_has_loads(self)
+  spec cycle = @cycle()
   var best: Move? = none, best_score = @profile.score(), screen = Screen(@profile, 1)
-  for at in trying_order(@placements) {
+  order = trying_order(@placements)
+  for done, at in order {
+    invariant screen.describes(@profile.loads)
+    invariant best_score.peak >= 0 and 1 <= best_score.ticks <= cycle
+    invariant is_lead(@placements, cycle, best, best_score)
+    invariant every tried in order[..done] {
+      stays_behind(@placements, cycle, tried, best, best_score)
+    }
+
     Placement { job, offset: from } = @placements[at]
-    if job.load == 0 { continue }
+    proof profile_includes_job(self, at)
+    if job.load == 0 {
+      proof weightless_job_stays_behind(self, at, best, best_score)
+      continue
+    }
 
     // This is the worst score with which the job would take the lead.
     wins_tie = best is some(move) and job.name < move.name
     goal = Score { peak: best_score.peak, ticks: best_score.ticks - Int(not wins_tie) }
     if screen.period() != job.period { screen = Screen(@profile, job.period) }
-    if not screen.could_reach(job, from, goal) { continue }
+    if not screen.could_reach(job, from, goal) {
+      proof screened_job_stays_behind(self, at, best, best_score, screen, goal)
+      continue
+    }
 
     var profile = copy @profile
     profile.remove(job, from)
+    proof has_loads_without(self, at, profile)
     to = profile.best_offset(job)
+    prove would_get(@placements, cycle, at, to)
+    proof would_get_one_offset(@placements, cycle, at, to)
     profile.add(job, to)
+    proof has_loads_after(self, at, to, profile)
     score = profile.score()
+    prove (score.peak, score.ticks) == score_after(@placements, cycle, job.name, to)
     if score <= goal {
+      spec earlier_best = best
+      spec earlier_score = best_score
       best = Move { name: job.name, from, to, peak: score.peak }
       best_score = score
+      prove is_lead(@placements, cycle, best, best_score)
+      prove every tried in order[..done] {
+        stays_behind(@placements, cycle, tried, best, best_score)
+      } by {
+        prove stays_behind(@placements, cycle, tried, earlier_best, earlier_score)
+      }
     }
+
+    prove stays_behind(@placements, cycle, at, best, best_score)
   }
+
+  prove every at in 0..@placements.size { stays_behind(@placements, cycle, at, best, best_score) }
+  proof lead_is_next_move(@placements, cycle, best, best_score)
 
   best
 }
@@ -55,6 +200,9 @@ fn Schedule.next_move(self) -> Move? {
 // come together, to share a screen. Among those it's scrambled, since each job that takes the lead
 // costs a search, and in a fleet that was added from the lightest up, every job would.
 fn trying_order(placements: [Placement]) -> List<Int> {
+  claim every at in result { 0 <= at < placements.size }
+  claim every at in 0..placements.size { result.has(at) }
+
   keys = List.filled_by(placements.size, at => (placements[at].job.period, scrambled(at)))
   keys.sorted_indexes((a, b) => a < b)
 }

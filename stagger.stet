@@ -7,14 +7,14 @@ pub module
 must not panic
 must terminate
 
-part planning, proofs/batches, proofs/changes
+part planning, proofs/batches, proofs/changes, proofs/plans
 
 import ./collisions
 import ./job as jobs
 import ./modular
 import ./profile { Profile, Score }
 import ./ranking
-import ./screen { Screen }
+import ./screen as screening { Screen }
 
 pub type Job = jobs.Job
 pub type Ticks = jobs.Ticks
@@ -385,6 +385,7 @@ pub fn Schedule.move(edit self, name: Str, offset: Int) fails ChangeRefusal {
     == any placed in old @placements { placed.job.name == name and placed.job.permits(offset) }
 
   claim if succeeds { @placements == with_move(old @placements, name, offset) }
+  claim @cycle() == (old self).cycle()
   claim if fails { identical(self, old self) }
   claim if fails ChangeRefusal(refusal) {
     refusal.name == name

@@ -1,0 +1,213 @@
+// Why trying the jobs one at a time, behind a screen, finds a plan's next move.
+
+part of stagger
+
+proof fn profile_has_loads(schedule: Schedule) {
+  claim schedule.profile.loads == loads_of(schedule.placements, schedule.cycle())
+
+  prove every tick, load in schedule.profile.loads { load == schedule.profile.load_at(tick) }
+}
+
+proof fn has_loads_without(schedule: Schedule, at: Int, profile: Profile) {
+  require 0 <= at < schedule.placements.size, profile.cycle() == schedule.cycle()
+  require every tick: Int {
+    profile.load_at(tick)
+      == schedule.profile.load_at(tick)
+        - schedule.placements[at].job.exact_load(schedule.placements[at].offset, tick)
+  }
+
+  claim profile.loads == loads_of(schedule.placements.without(at), schedule.cycle())
+
+  prove every tick, load in profile.loads {
+    load == combined_load(schedule.placements.without(at), tick)
+  } by {
+    prove load == profile.load_at(tick)
+    load_without(schedule.placements, at, tick)
+  }
+}
+
+proof fn move_changes_one_job(schedule: Schedule, at: Int, to: Int) {
+  require 0 <= at < schedule.placements.size, schedule.placements[at].job.permits(to)
+
+  spec placements = schedule.placements
+  spec job = placements[at].job
+  claim screening.is_moved(
+    schedule.profile.loads,
+    job,
+    placements[at].offset,
+    to,
+    loads_of(with_move(placements, job.name, to), schedule.cycle()),
+  )
+
+  profile_has_loads(schedule)
+  spec moved = with_move(placements, job.name, to)
+  prove moved == placements.with_item_at(at, Placement { job, offset: to })
+  prove every tick, load in schedule.profile.loads {
+    combined_load(moved, tick)
+      == load - job.exact_load(placements[at].offset, tick) + job.exact_load(to, tick)
+  } by {
+    load_with_offset(placements, at, to, tick)
+  }
+}
+
+proof fn has_loads_after(schedule: Schedule, at: Int, to: Int, profile: Profile) {
+  require 0 <= at < schedule.placements.size, profile.cycle() == schedule.cycle()
+  require schedule.placements[at].job.permits(to)
+  require every tick: Int {
+    profile.load_at(tick)
+      == schedule.profile.load_at(tick)
+        - schedule.placements[at].job.exact_load(schedule.placements[at].offset, tick)
+        + schedule.placements[at].job.exact_load(to, tick)
+  }
+
+  claim profile.loads == loads_of(
+    with_move(schedule.placements, schedule.placements[at].job.name, to),
+    schedule.cycle(),
+  )
+
+  move_changes_one_job(schedule, at, to)
+  prove every tick, load in profile.loads {
+    load == profile.load_at(tick) and schedule.profile.loads[tick] == schedule.profile.load_at(tick)
+  }
+}
+
+proof fn would_get_one_offset(placements: [Placement], cycle: Int, at: Int, offset: Int) {
+  require would_get(placements, cycle, at, offset)
+  claim every other in 0..placements[at].job.period {
+    if would_get(placements, cycle, at, other) { other == offset }
+  }
+}
+
+// Whether this is a job's own move and the better score that it leaves, or else there's no move yet
+// and this is the present score.
+spec fn is_lead(placements: [Placement], cycle: Int, best: Move?, score: Score) -> Bool {
+  if best is some(move) {
+    is_own_move(placements, cycle, move)
+      and (score.peak, score.ticks) == score_after(placements, cycle, move.name, move.to)
+      and (score.peak, score.ticks) < score_of(placements, cycle)
+  } else {
+    (score.peak, score.ticks) == score_of(placements, cycle)
+  }
+}
+
+// Whether the move of the job at this position doesn't beat the lead.
+spec fn stays_behind(
+  placements: [Placement],
+  cycle: Int,
+  at: Int,
+  best: Move?,
+  score: Score,
+) -> Bool {
+  placed = placements.get(at) else return false
+  every offset in 0..placed.job.period {
+    if would_get(placements, cycle, at, offset) {
+      not takes_lead(
+        score_after(placements, cycle, placed.job.name, offset),
+        placed.job.name,
+        best,
+        score,
+      )
+    }
+  }
+}
+
+spec fn takes_lead(own: (Int, Int), name: Str, best: Move?, score: Score) -> Bool {
+  own < (score.peak, score.ticks)
+    or (own == (score.peak, score.ticks) and best is some(move) and name < move.name)
+}
+
+proof fn weightless_job_stays_behind(schedule: Schedule, at: Int, best: Move?, score: Score) {
+  require 0 <= at < schedule.placements.size, schedule.placements[at].job.load == 0
+  require is_lead(schedule.placements, schedule.cycle(), best, score)
+  claim stays_behind(schedule.placements, schedule.cycle(), at, best, score)
+
+  spec job = schedule.placements[at].job
+  profile_has_loads(schedule)
+  prove every offset in 0..job.period {
+    if job.permits(offset) {
+      loads_of(with_move(schedule.placements, job.name, offset), schedule.cycle())
+        == schedule.profile.loads
+    }
+  } by {
+    move_changes_one_job(schedule, at, offset)
+  }
+}
+
+proof fn screened_job_stays_behind(
+  schedule: Schedule,
+  at: Int,
+  best: Move?,
+  score: Score,
+  screen: Screen,
+  goal: Score,
+) {
+  require 0 <= at < schedule.placements.size, schedule.placements[at].job.load > 0
+  require screen.describes(schedule.profile.loads),
+    screen.period() == schedule.placements[at].job.period
+  require goal.peak == score.peak, goal.ticks >= 0
+  require goal.ticks
+    == score.ticks
+      - if best is some(move) and schedule.placements[at].job.name < move.name { 0 } else { 1 }
+  require every offset in 0..schedule.placements[at].job.period {
+    if schedule.placements[at].job.permits(offset) {
+      screen.spending(schedule.placements[at].job, schedule.placements[at].offset, offset, goal)
+        > goal.ticks
+    }
+  }
+
+  claim stays_behind(schedule.placements, schedule.cycle(), at, best, score)
+
+  spec job = schedule.placements[at].job
+  prove every offset in 0..job.period {
+    if job.permits(offset) {
+      score_after(schedule.placements, schedule.cycle(), job.name, offset) > (goal.peak, goal.ticks)
+    }
+  } by {
+    move_changes_one_job(schedule, at, offset)
+    screening.good_move_keeps_to_budget(
+      screen,
+      schedule.profile.loads,
+      job,
+      schedule.placements[at].offset,
+      offset,
+      loads_of(with_move(schedule.placements, job.name, offset), schedule.cycle()),
+      goal,
+    )
+  }
+}
+
+proof fn lead_is_next_move(placements: [Placement], cycle: Int, best: Move?, score: Score) {
+  require is_lead(placements, cycle, best, score)
+  require every at in 0..placements.size { stays_behind(placements, cycle, at, best, score) }
+  claim if best is some(move) {
+    is_next_move(placements, cycle, move)
+  } else {
+    has_no_next_move(placements, cycle)
+  }
+}
+
+internal proof fn next_move_is_sound(placements: [Placement], cycle: Int, move: Move) {
+  require is_next_move(placements, cycle, move)
+  claim any placed in placements {
+    placed.job.name == move.name and placed.offset == move.from and placed.job.permits(move.to)
+  }
+
+  claim move.peak == peak_of(with_move(placements, move.name, move.to), cycle)
+  claim move.peak <= peak_of(placements, cycle)
+}
+
+proof fn one_more_step(start: [Placement], cycle: Int, steps: [Move], move: Move) {
+  require are_steps(start, cycle, steps), is_next_move(after_moves(start, steps), cycle, move)
+  claim are_steps(start, cycle, steps + [move])
+  claim after_moves(start, steps + [move])
+    == with_move(after_moves(start, steps), move.name, move.to)
+
+  prove every done in 0..=steps.size { (steps + [move])[..done] == steps[..done] }
+}
+
+proof fn fewer_steps(start: [Placement], cycle: Int, steps: [Move], count: Int) {
+  require are_steps(start, cycle, steps), 0 <= count <= steps.size
+  claim are_steps(start, cycle, steps[..count])
+
+  prove every done in 0..count { steps[..count][..done] == steps[..done] }
+}

@@ -1,6 +1,6 @@
 // Runs the package at full size: the longest cycle that it allows by default, many jobs, and long
 // lists of offsets. A search that took quadratic time in any of them wouldn't finish.
-import stagger { Job, Schedule, default_max_cycle }
+import stagger { Job, Move, Schedule, default_max_cycle }
 
 fn check(holds: Bool, what: Str) {
   if not holds { panic("expected that {what}") }
@@ -12,6 +12,12 @@ fn longest_cycle() {
   offsets = schedule.add_all(["a", "b", "c", "d"].map(name => Job(name, 4 * quarter, quarter)))
   check(offsets == [0, quarter, 2 * quarter, 3 * quarter], "four long jobs take turns")
   check(schedule.peak().load == 1, "they never meet")
+
+  schedule.move("d", 0)
+  plan = schedule.plan_moves(Int.max_value())
+  check(plan == [Move { name: "a", from: 0, to: 3 * quarter, peak: 1 }], "one move parts them")
+  for name in ["a", "b", "c", "d"] { schedule.remove(name) }
+  check(schedule.cycle() == 1, "the cycle goes with the last job")
 }
 
 fn many_jobs() {
@@ -19,6 +25,11 @@ fn many_jobs() {
   _ = schedule.add_all(List.filled_by(60_000, index => Job("job {index}", 60, 5)))
   peak = schedule.peak()
   check(peak.load == 5_000 and peak.jobs.size == 5_000, "60,000 hourly jobs make a flat load")
+
+  for index in 0..60_000 { schedule.move("job {index}", 0) }
+  check(schedule.plan_moves(10).last()?.peak == 59_990, "ten moves take ten jobs off the pile")
+  for index in 0..100 { schedule.remove("job {index}") }
+  check(schedule.peak().load == 59_900, "a hundred more retire")
 }
 
 fn long_lists() {
@@ -26,6 +37,8 @@ fn long_lists() {
   jobs = ["a", "b"].map(name => Job(name, 1_000_000, 499_999, offsets: :one_of(evens)))
   var schedule = Schedule.new()
   check(schedule.add_all(jobs) == [0, 500_000], "the second job takes the other half")
+  schedule.move("b", 999_998)
+  check(schedule.plan_moves(10).last()?.peak == 1, "a plan parts them again")
 
   every_even = Job("c", 1_000_000, 1, offsets: :one_of(evens))
   clashing = [every_even, Job("d", 1_000_000, 999_999, offsets: :one_of(evens))]

@@ -10,6 +10,13 @@ test "a small batch doesn't pay for the jobs that are already placed" {
   expect bytes < 10_000
 }
 
+test "a move pays for neither the cycle, the other jobs nor its own list of offsets" {
+  var schedule = Schedule.new()
+  for index in 0..300 { _ = schedule.add(Job("job {index}", 60, 5)) }
+  _ = schedule.add(Job("listed", 6_000, 5, offsets: :one_of(List.filled_by(6_000, at => at))))
+  expect sim.bytes_allocated(() => schedule.move("listed", 5_999)) < 1_000
+}
+
 test "a batch whose cycle is too long is refused before any of it is examined" {
   var schedule = Schedule.new()
   batch = [Job("long", 1_000_000, 5, load: 2), Job("odd", 11, 1)]

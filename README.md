@@ -1,5 +1,5 @@
 # stagger
-Chooses starting offsets for repeating jobs, so that their combined load stays flat and the jobs that you already have keep their places. Time is in whole ticks, which may be seconds, minutes or anything else.
+Chooses starting offsets for repeating jobs, so that their combined load stays flat and the jobs that you already have keep their places until you move them. Time is in whole ticks, which may be seconds, minutes or anything else.
 
 Add it to your project with `stet add PATH/TO/THIS/FOLDER local/stagger`, and then:
 
@@ -47,6 +47,9 @@ It fails with `InvalidJob` if the period or the duration is under 1, the load is
 | `Schedule.new(max_cycle = 10_000_000)` | Makes an empty schedule. `max_cycle` is the longest common cycle that it will examine, and has to be from 1 to 1,000,000,000. |
 | `add(job)` | Places a job, and returns its offset. |
 | `add_all(jobs)` | Places all of the jobs or none, and returns their offsets in the order that you listed them. |
+| `move(name, offset)` | Gives a job any offset that it permits, even its present one or one that raises the peak. It keeps its `offsets` as written, and its position in `placements`. |
+| `remove(name)` | Takes a job out. Its load goes, its name is free again, and the cycle becomes that of the jobs that remain. |
+| `plan_moves(max_moves)` | Lists a few moves that would lower the peak, and changes nothing. See "Lowering the peak". |
 | `peak()` | The highest `load`, the first `tick` that has it, and the `jobs` that make it up there, each with its `name` and `load`. |
 | `offset_of(name)`, `placements` | One job's offset, or every job with its offset. |
 | `cycle()`, `load_at(tick)` | The length of the common cycle, and the combined load at any tick. |
@@ -54,17 +57,49 @@ It fails with `InvalidJob` if the period or the duration is under 1, the load is
 
 `add` and `add_all` fail with `Refusal` if a name is taken, the common cycle would be over `max_cycle`, or all the loads together wouldn't fit in an Int. A batch's refusal names the first job, in the order of placing, that can't go in.
 
+`move` and `remove` fail with `ChangeRefusal`, which has the `name` and a `reason`. That's `:unknown_name`, or for a move `:offset_not_permitted(offset)`, which includes any offset outside the period.
+
 - **Which offset.** A job takes the permitted offset at which its runs meet the lowest load. That gives the lowest peak, and still spreads jobs out below a peak that's elsewhere. A tie goes to the offset that meets the least load in total, and then to the earliest, counting from 0. If a job's runs overlap then it's always running, so just the ticks with the most runs count.
 - **Which order.** `add_all` first places the jobs that permit just one offset, so that the others can steer round them. Those are `:fixed(5)`, `:between(5, 5)`, `:one_of([5])` and `:one_of([5, 5])` alike, and any job with a period of 1. Then it places the jobs that have a choice, however small. In each group, the highest load at once goes first. A tie goes to the job that runs for more of its period, and then by name, so the order of your list doesn't change any offset.
-- **One job at a time.** Each choice is the best given the jobs before it. Moving those might give a lower peak still, and jobs that could each avoid the others may still end up meeting.
-- **After a restart,** or to drop a job, make a new schedule, and give each job that stays its saved offset as `:fixed(offset)`.
-- **Cost.** Adding a job takes time in proportion to the cycle, alone or in a batch, and a refusal comes before any job is placed. A thousand jobs over a week of seconds take about 5 seconds, or 10 if they're all weekly. A schedule keeps 8 bytes for each tick of the cycle, and a search briefly needs up to about 50 more for each tick of the job's period. Finding collisions looks at every pair of jobs, and goes through their `:one_of` lists again for each pair. A thousand jobs that each list thousands of offsets take about 20 seconds.
+- **One job at a time.** Each choice is the best at the moment when the job is added. Moving the jobs before it might give a lower peak still, and jobs that could each avoid the others may still end up meeting.
+- **After a restart,** make a new schedule, add the jobs and move each to its saved offset, as under "Bringing in a running fleet". Giving each its saved offset as `:fixed(offset)` restores the same load, but loses its permitted offsets, so it can't be moved.
+- **Cost.** Adding a job takes time in proportion to the cycle, alone or in a batch, and a refusal comes before any job is placed. A thousand jobs over a week of seconds take about 5 seconds, or 10 if they're all weekly. A schedule keeps 8 bytes for each tick of the cycle, and a search briefly needs up to about 50 more for each tick of the job's period. A move takes no longer than about an addition, and a removal also goes through the other jobs. Finding collisions looks at every pair of jobs, and goes through their `:one_of` lists again for each pair. A thousand jobs that each list thousands of offsets take about 20 seconds.
+
+## Lowering the peak
+`plan_moves(max_moves)` returns a list of `Move { name, from, to, peak }`, where `peak` is the peak load after that move. Make them in order, with `move`. The plan is worked out a step at a time, each as if the earlier ones had been made:
+1. For each job, find the offset that it would get if it were added now to all the others.
+2. Of those moves, take the one that leaves the lowest peak, then the fewest ticks of the cycle at that peak, and then has the first name in byte order.
+3. Stop without it if it leaves neither a lower peak nor the same peak at fewer ticks. Stop also at `max_moves`.
+4. Drop all the moves after the last one that lowered the peak. If none did, the plan is empty.
+
+A job may appear more than once. A limit of 0 or less gives an empty plan, and there's no upper bound.
+
+- **A plan needn't reach the lowest possible peak,** whatever its limit. It moves one job at a time, and never by way of a higher peak. A larger limit may give a plan where a smaller one gives none.
+- **Cost.** Ten steps usually take about as long as adding the jobs did. For a thousand jobs over a week of seconds that's 2 to 5 seconds, or 10 to 25 if they're all weekly. Steps that are dropped take as long as the others. A step is slower if many jobs have an offset that would help, but isn't the one that they would get. The slowest fleet measured, of weekly jobs that each run for over 99% of the week, took about 50 seconds, and at worst each step would take about one and a half times as long as adding the jobs. Planning briefly needs a copy of the schedule, and up to about 70 more bytes for each tick of the cycle.
+
+### Bringing in a running fleet
+Add the jobs with the offsets that you really permit, and move each to its present offset. Then plan, and make the moves.
+
+```stet
+var schedule = Schedule.new()
+_ = schedule.add_all([Job("backup", 60, 20, load: 5), Job("billing", 60, 10, load: 4, offsets: :between(0, 5))])
+for (name, offset) in [("backup", 0), ("billing", 5)] { schedule.move(name, offset) }
+
+for move in schedule.plan_moves(5) {
+  // Make the same change to the live job here.
+  schedule.move(move.name, move.to)
+  Console.print("{move.name}: {move.from} to {move.to}, peak {move.peak}")  // backup: 0 to 15, peak 5
+}
+```
+
+A job's present offset has to be one that it permits, or that move is refused.
 
 ## What's proved
 - No call panics or runs forever, whatever jobs you give it, as long as memory lasts.
 - `Job(…)` accepts just the valid jobs, and the flaw that it names is one that the job has.
-- Adding jobs never moves or drops another, and a refused job or batch changes nothing.
-- Every job's offset is one that it permits, and no other permitted offset would have given a lower peak with the jobs placed before it.
+- Only `move` and `remove` move or drop a job, and just the one that you name. The jobs keep their order and their permitted offsets, and any refusal changes nothing.
+- Every job's offset is always one that it permits.
+- When a job is added, no other permitted offset would give a lower peak with the jobs that are there then.
 - That offset is the one that meets the lowest load, then the least in total, and then is the earliest.
 - `add_all` adds just the jobs that you listed, in the order under "Which order", and returns each one's own offset.
 - However you list a batch, either it's always refused or its jobs get the same offsets.
@@ -73,12 +108,16 @@ It fails with `InvalidJob` if the period or the duration is under 1, the load is
 - The load first reaches the reported peak at the reported tick, and never goes over it. The jobs that are named are those that make load there, once each and in the order that they were placed, and their shares add up to the peak. `load_at` and `offset_of` are exact too.
 - A new schedule with the same limit accepts all of your jobs at their saved offsets. Each keeps its offset, and the load at every tick is as it was.
 - The cycle is the least common multiple of the periods, and is never over your limit.
+- A move or a removal is refused just for an unknown name, or a move for an offset that isn't permitted. The refusal gives that name and the true reason.
+- All of the above holds after any additions, moves and removals, of the jobs that remain.
+- A plan is the one that the four steps give, and has no more moves than your limit.
+- If you make a plan's moves in order, each finds its job at `from`, is accepted and gives the peak that it states. The peak never rises, and a plan that isn't empty ends lower than it began.
 - A pair is reported as a collision just when no permitted offsets keep the two apart. Each such pair of your list is reported once, in the list's order, even if names repeat.
 
 ## Where the proofs stop
 - They don't limit time or memory. With a high `max_cycle`, a long cycle can use up a machine's memory and end your program. One job with a period of 100,000,000 ticks needs about 5 GB.
 - A `max_cycle` outside its range is checked at run time in your own code, and panics there. For a number from outside, use `stagger.CycleLimit.of(n)`, which gives none instead.
-- They cover each job's choice, and don't say that a whole batch has the lowest possible peak.
+- They cover each job's choice, and don't say that a whole batch or a plan reaches the lowest possible peak.
 - If several flaws or reasons are true at once, they don't say which one you get. If a name repeats in a batch, the reason can depend on the order of your list.
 - They take Stet's standard library on trust, including its sort.
 
@@ -88,6 +127,8 @@ It fails with `InvalidJob` if the period or the duration is under 1, the load is
 - That the package copes with a cycle of 10,000,000 ticks, 60,000 jobs and lists of 500,000 offsets.
 - That putting a batch in order takes about one pass through its `:one_of` lists.
 - That adding jobs only allocates for the cycle and the new jobs, and a refusal only for the jobs that were offered.
+- That a move allocates next to nothing, and that moving jobs or planning ten moves takes about as long as adding them.
+- That writing the permitted offsets in another way changes no plan.
 - That a program which says `must not panic` can add the package and make every call.
 
 The tests also compare the package with a model that plays every run out tick by tick. They draw busy jobs with periods of up to 6 ticks, and jobs with short runs and periods of up to 360.

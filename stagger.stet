@@ -1,5 +1,5 @@
 // Chooses starting offsets for repeating jobs, so that their combined load stays flat and the jobs
-// that are already placed keep their places.
+// that are already placed keep their places until the caller moves them.
 
 pub module
 

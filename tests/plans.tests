@@ -1,5 +1,5 @@
 // Planning moves.
-import stagger { Job, Move, Schedule }
+import stagger { Job, Move, Offsets, Schedule }
 
 fn move(name: Str, from: Int, to: Int, peak: Int) -> Move { Move { name, from, to, peak } }
 
@@ -86,4 +86,16 @@ test "a plan copes with a peak of the largest Int" {
   _ = schedule.add_all([Job("a", 4, 2, rest), Job("b", 4, 1)])
   schedule.move("b", 0)
   expect schedule.plan_moves(2) == [move("a", 0, 1, rest)]
+}
+
+test "a running fleet can be brought in and improved, unless it's restored as fixed" {
+  (backup, billing, plan) = each(
+    (Offsets.anywhere, Offsets.between(0, 5), [move("backup", 0, 15, 5)].list()),
+    (Offsets.fixed(0), Offsets.fixed(5), List<Move>()),
+  )
+
+  var schedule = Schedule.new()
+  _ = schedule.add_all([Job("backup", 60, 20, 5, backup), Job("billing", 60, 10, 4, billing)])
+  for (name, offset) in [("backup", 0), ("billing", 5)] { schedule.move(name, offset) }
+  expect schedule.plan_moves(5) == plan
 }

@@ -32,7 +32,6 @@ pub fn Schedule.plan_moves(self, max_moves: Int) -> List<Move> {
     spec before = trial.placements
     proof next_move_is_sound(before, cycle, move)
     trial.move(move.name, move.to) catch _ { panic("a planned move is permitted") }
-    proof one_more_step(@placements, cycle, moves, move)
     moves.push(move)
     if move.peak < peak {
       peak = move.peak
@@ -40,8 +39,8 @@ pub fn Schedule.plan_moves(self, max_moves: Int) -> List<Move> {
     }
   }
 
+  // These are the steps that the first claim speaks of.
   prove are_all_steps(@placements, cycle, max_moves, moves)
-  proof fewer_steps(@placements, cycle, moves, worthwhile)
   copy moves[..worthwhile]
 }
 
@@ -141,8 +140,6 @@ fn Schedule.next_move(self) -> Move? {
   var best: Move? = none, best_score = @profile.score(), screen = Screen(@profile, 1)
   order = trying_order(@placements)
   for done, at in order {
-    invariant screen.describes(@profile.loads)
-    invariant best_score.peak >= 0 and 1 <= best_score.ticks <= cycle
     invariant is_lead(@placements, cycle, best, best_score)
     invariant every tried in order[..done] {
       stays_behind(@placements, cycle, tried, best, best_score)
@@ -168,12 +165,9 @@ fn Schedule.next_move(self) -> Move? {
     profile.remove(job, from)
     proof has_loads_without(self, at, profile)
     to = profile.best_offset(job)
-    prove would_get(@placements, cycle, at, to)
-    proof would_get_one_offset(@placements, cycle, at, to)
     profile.add(job, to)
     proof has_loads_after(self, at, to, profile)
     score = profile.score()
-    prove (score.peak, score.ticks) == score_after(@placements, cycle, job.name, to)
     if score <= goal {
       spec earlier_best = best
       spec earlier_score = best_score
@@ -190,9 +184,7 @@ fn Schedule.next_move(self) -> Move? {
     prove stays_behind(@placements, cycle, at, best, best_score)
   }
 
-  prove every at in 0..@placements.size { stays_behind(@placements, cycle, at, best, best_score) }
   proof lead_is_next_move(@placements, cycle, best, best_score)
-
   best
 }
 

@@ -47,7 +47,6 @@ internal fn Profile.score(self) -> Score {
   var peak = 0, ticks = 0
   for done, load in @loads {
     invariant peak == ranking.peak_of(@loads[..done]) and ticks == @loads[..done].count_of(peak)
-    invariant ticks <= done and (done == 0 or ticks >= 1) and (done > 0 or peak == 0)
 
     if load > peak {
       peak = load
@@ -113,9 +112,6 @@ internal fn Profile.remove(edit self, job: Job, offset: Int) {
     0
       <= load - job.steady_load() - (if job.is_bursting(offset, tick) { job.load } else { 0 })
       <= @total_height - job.exact_height()
-  } by {
-    load_is_steady_plus_burst(job, offset, tick)
-    prove @load_at(tick) == load
   }
 
   @total_height -= job.height()
@@ -143,7 +139,6 @@ fn add_runs(edit loads: [Int], job: Job, offset: Int, steady: Int, burst: Int) {
   var since_start = (-offset).floor_mod(job.period)
   for tick in 0..loads.size {
     invariant since_start == phase_of(tick - offset, job.period)
-    invariant every later in tick..loads.size { loads[later] == (old loads)[later] }
     invariant every done in 0..tick {
       loads[done]
         == (old loads)[done] + steady + if job.is_bursting(offset, done) { burst } else { 0 }

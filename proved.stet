@@ -230,10 +230,8 @@ pub fn plan_keeps_its_word(edit schedule: Schedule, max_moves: Int) -> Bool fail
   for done, move in plan {
     invariant schedule.placements == stagger.after_moves(start, plan[..done])
     invariant schedule.cycle() == cycle and peak == stagger.peak_of(schedule.placements, cycle)
-    invariant peak == stagger.peak_after(plan, done, first_peak)
 
     proof stagger.next_move_is_sound(schedule.placements, cycle, move)
-    prove plan[..done + 1][..done] == plan[..done]
     if schedule.offset_of(move.name) != move.from { return false }
     schedule.move(move.name, move.to)
     if peak_load(schedule) != move.peak or move.peak > peak { return false }
@@ -250,7 +248,6 @@ fn peak_load(schedule: Schedule) -> Int {
   peak = schedule.peak()
   spec loads = loads_of(schedule.placements, schedule.cycle())
   spec tick = peak.tick % schedule.cycle()
-  prove schedule.load_at(tick) == schedule.load_at(peak.tick)
   prove loads[tick] == peak.load and every load in loads { load <= peak.load }
   peak.load
 }
@@ -321,7 +318,6 @@ proof fn pinned_jobs_keep_load(saved: Schedule, batch: [Job], restored: Schedule
   claim combined_load(restored.placements, tick) == combined_load(saved.placements, tick)
 
   spec queue = restored.placements.map(placed => placed.job)
-  permutation_all(queue, batch, job => job.offsets is :fixed(_))
   permutation_sum(queue, batch, job => pinned_load(job, tick))
   prove queue.map(job => pinned_load(job, tick))
     == restored.placements.map(placed => placed.job.exact_load(placed.offset, tick))

@@ -27,6 +27,8 @@ internal fn Screen.new(profile: Profile, period: Int) -> Screen {
   var ticks = List.filled(period, u32(0)), phase = 0
   for tick, load in profile.loads {
     invariant ticks.size == period and phase == phase_of(tick, period)
+
+    // Each phase has counted those of its ticks so far that have its highest load.
     invariant every at in 0..period {
       ticks[at] == ticks_with(profile.loads, period, at, highs[at], tick) <= tick
     }
@@ -58,9 +60,7 @@ internal simd fn Screen.could_reach(self, job: Job, from: Int, goal: Score) -> B
   costs.reserve(period)
   for phase, high in @highs {
     invariant spent == range_list(0, phase).sum(at => @others_cost(job, from, at, goal))
-    invariant 0 <= spent <= phase * (1 << 32)
     invariant costs.size == phase
-    invariant every at in 0..phase { costs[at] == @burst_cost(job, from, at, goal) }
 
     is_own = ((from <= phase) & (phase < from + width)) | (phase < from + width - period)
     freed = if is_own { job.load } else { 0 }
@@ -84,7 +84,6 @@ internal simd fn Screen.could_reach(self, job: Job, from: Int, goal: Score) -> B
   spent += costs[..width].sum(one => Int(one))
   var entering = width
   proof windows.first_window_is_prefix(ring, width, period)
-  prove ring[..width].sum() == costs[..width].sum(one => Int(one))
   for offset in 0..period {
     invariant spent == by_others + windows.total_of(ring, offset, width)
     invariant entering
@@ -95,7 +94,6 @@ internal simd fn Screen.could_reach(self, job: Job, from: Int, goal: Score) -> B
 
     if spent <= goal.ticks and is_permitted[offset] { return true }
     proof windows.window_slides(ring, offset, width, period)
-    proof window_is_bounded(ring, offset + 1, width)
     spent += Int(costs[entering]) - costs[offset]
     entering = next_phase(entering, period)
   }

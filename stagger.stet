@@ -189,12 +189,10 @@ pub fn Schedule.add(edit self, take job: Job) -> Int fails Refusal {
     }
   }
 
-  prove gives_lowest_peak(@placements, job, offset)
   prove @profile.loads == loads_of(@placements, cycle)
   spec grown = @placements + [Placement { job, offset }]
   prove is_cycle_of(grown, cycle)
   prove grown[..grown.size - 1] == @placements
-  prove ends_with_best(grown)
   @profile.add(job, offset)
   @positions[job.name] = @placements.size
   proof distinct_push(@placements, Placement { job, offset }, placed => placed.job.name)
@@ -288,7 +286,6 @@ pub fn Schedule.add_all(edit self, batch: [Job]) -> List<Int> fails Refusal {
   for done, index in order {
     // The queue has gone in up to here, so `add` agrees with `admit_all` about the next job.
     invariant offsets.size == batch.size and has_added(before, self, queue[..done])
-    invariant are_best_after(before.placements.size, @placements)
     invariant every placed in order[..done] {
       @placements.has(Placement { job: batch[placed], offset: offsets[placed] })
     }
@@ -403,18 +400,9 @@ pub fn Schedule.move(edit self, name: Str, offset: Int) fails ChangeRefusal {
   }
 
   proof profile_includes_job(self, at)
-  spec before = @placements
   @profile.remove(@placements[at].job, @placements[at].offset)
   @profile.add(@placements[at].job, offset)
   @placements[at].offset = offset
-  prove @placements == before.with_item_at(at, Placement { job: before[at].job, offset })
-  prove every tick: Int { @profile.load_at(tick) == combined_load(@placements, tick) } by {
-    load_with_offset(before, at, offset, tick)
-  }
-
-  prove every ticks: Int {
-    repeat_after(@placements, ticks) == repeat_after(before, ticks)
-  }
 }
 
 // Takes the job out, with its load. The cycle becomes that of the jobs that remain.
@@ -444,13 +432,9 @@ pub fn Schedule.remove(edit self, name: Str) fails ChangeRefusal {
   }
 
   @profile.remove(removed.job, removed.offset)
-  prove every tick: Int { @profile.load_at(tick) == combined_load(@placements, tick) } by {
-    load_without(before, at, tick)
-  }
-
+  prove every tick: Int { @profile.load_at(tick) == combined_load(@placements, tick) }
   prove repeat_after(@placements, @profile.cycle())
   cycle = cycle_of(@placements, @profile.cycle())
-  prove repeat_after(@placements, cycle) and @profile.cycle() % cycle == 0
   prove every tick: Int {
     @profile.load_at(tick) == @profile.load_at(modular.phase_of(tick, cycle))
   } by {

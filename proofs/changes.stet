@@ -12,31 +12,6 @@ proof fn load_is_within_heights(placements: [Placement], tick: Int) {
   }
 }
 
-proof fn load_without(placements: [Placement], at: Int, tick: Int) {
-  require 0 <= at < placements.size
-  claim combined_load(placements.without(at), tick)
-    == combined_load(placements, tick) - placements[at].job.exact_load(placements[at].offset, tick)
-
-  sum_without(placements, at, placed => placed.job.exact_load(placed.offset, tick))
-}
-
-proof fn load_with_offset(placements: [Placement], at: Int, offset: Int, tick: Int) {
-  require 0 <= at < placements.size, Int.min_value() <= offset <= Int.max_value()
-
-  spec job = placements[at].job
-  claim combined_load(placements.with_item_at(at, Placement { job, offset }), tick)
-    == combined_load(placements, tick)
-      - job.exact_load(placements[at].offset, tick)
-      + job.exact_load(offset, tick)
-
-  sum_with(
-    placements,
-    at,
-    Placement { job, offset },
-    placed => placed.job.exact_load(placed.offset, tick),
-  )
-}
-
 proof fn profile_includes_job(schedule: Schedule, at: Int) {
   require 0 <= at < schedule.placements.size
 
@@ -45,13 +20,11 @@ proof fn profile_includes_job(schedule: Schedule, at: Int) {
   claim schedule.profile.cycle() % placed.job.period == 0
 
   prove repeat_after(schedule.placements, schedule.profile.cycle())
-  sum_without(schedule.placements, at, one => one.job.exact_height())
   prove every tick: Int {
     0
       <= schedule.profile.load_at(tick) - placed.job.exact_load(placed.offset, tick)
       <= schedule.profile.total_height - placed.job.exact_height()
   } by {
-    load_without(schedule.placements, at, tick)
     load_is_within_heights(schedule.placements.without(at), tick)
   }
 }

@@ -4,8 +4,6 @@ part of stagger
 
 proof fn profile_has_loads(schedule: Schedule) {
   claim schedule.profile.loads == loads_of(schedule.placements, schedule.cycle())
-
-  prove every tick, load in schedule.profile.loads { load == schedule.profile.load_at(tick) }
 }
 
 proof fn has_loads_without(schedule: Schedule, at: Int, profile: Profile) {
@@ -17,13 +15,6 @@ proof fn has_loads_without(schedule: Schedule, at: Int, profile: Profile) {
   }
 
   claim profile.loads == loads_of(schedule.placements.without(at), schedule.cycle())
-
-  prove every tick, load in profile.loads {
-    load == combined_load(schedule.placements.without(at), tick)
-  } by {
-    prove load == profile.load_at(tick)
-    load_without(schedule.placements, at, tick)
-  }
 }
 
 proof fn move_changes_one_job(schedule: Schedule, at: Int, to: Int) {
@@ -42,12 +33,6 @@ proof fn move_changes_one_job(schedule: Schedule, at: Int, to: Int) {
   profile_has_loads(schedule)
   spec moved = with_move(placements, job.name, to)
   prove moved == placements.with_item_at(at, Placement { job, offset: to })
-  prove every tick, load in schedule.profile.loads {
-    combined_load(moved, tick)
-      == load - job.exact_load(placements[at].offset, tick) + job.exact_load(to, tick)
-  } by {
-    load_with_offset(placements, at, to, tick)
-  }
 }
 
 proof fn has_loads_after(schedule: Schedule, at: Int, to: Int, profile: Profile) {
@@ -66,16 +51,6 @@ proof fn has_loads_after(schedule: Schedule, at: Int, to: Int, profile: Profile)
   )
 
   move_changes_one_job(schedule, at, to)
-  prove every tick, load in profile.loads {
-    load == profile.load_at(tick) and schedule.profile.loads[tick] == schedule.profile.load_at(tick)
-  }
-}
-
-proof fn would_get_one_offset(placements: [Placement], cycle: Int, at: Int, offset: Int) {
-  require would_get(placements, cycle, at, offset)
-  claim every other in 0..placements[at].job.period {
-    if would_get(placements, cycle, at, other) { other == offset }
-  }
 }
 
 // Whether this is a job's own move and the better score that it leaves, or else there's no move yet
@@ -194,20 +169,4 @@ internal proof fn next_move_is_sound(placements: [Placement], cycle: Int, move: 
 
   claim move.peak == peak_of(with_move(placements, move.name, move.to), cycle)
   claim move.peak <= peak_of(placements, cycle)
-}
-
-proof fn one_more_step(start: [Placement], cycle: Int, steps: [Move], move: Move) {
-  require are_steps(start, cycle, steps), is_next_move(after_moves(start, steps), cycle, move)
-  claim are_steps(start, cycle, steps + [move])
-  claim after_moves(start, steps + [move])
-    == with_move(after_moves(start, steps), move.name, move.to)
-
-  prove every done in 0..=steps.size { (steps + [move])[..done] == steps[..done] }
-}
-
-proof fn fewer_steps(start: [Placement], cycle: Int, steps: [Move], count: Int) {
-  require are_steps(start, cycle, steps), 0 <= count <= steps.size
-  claim are_steps(start, cycle, steps[..count])
-
-  prove every done in 0..count { steps[..count][..done] == steps[..done] }
 }

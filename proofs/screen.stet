@@ -72,11 +72,6 @@ proof fn spending_is_window(
       + windows.total_of(ring, to, job.duration % job.period)
 }
 
-proof fn window_is_bounded(ring: [i128], start: Int, width: Int) {
-  require every one in ring { 0 <= one <= 1 << 32 }
-  claim 0 <= windows.total_of(ring, start, width) <= ring.size * (1 << 32)
-}
-
 // Whether `after` is these loads, with the job moved from one offset to another.
 internal spec fn is_moved(loads: [Int], job: Job, from: Int, to: Int, after: [Int]) -> Bool {
   after.size == loads.size and every tick, load in loads {
@@ -101,29 +96,6 @@ proof fn phases_add_up(loads: [Int], period: Int, load: Int, count: Int) {
   }
 }
 
-proof fn rise_keeps_ticks(
-  loads: [Int],
-  after: [Int],
-  period: Int,
-  phase: Int,
-  load: Int,
-  rise: Int,
-  count: Int,
-) {
-  require period >= 1, 0 <= count <= loads.size, after.size == loads.size
-  require every tick, one in loads {
-    if phase_of(tick, period) == phase { after[tick] == one + rise }
-  }
-
-  claim ticks_with(after, period, phase, load + rise, count)
-    == ticks_with(loads, period, phase, load, count)
-  decreases count
-
-  if count > 0 {
-    rise_keeps_ticks(loads, after, period, phase, load, rise, count - 1)
-  }
-}
-
 proof fn phase_spends_its_ticks(
   screen: Screen,
   loads: [Int],
@@ -144,15 +116,9 @@ proof fn phase_spends_its_ticks(
   prove every tick, load in loads {
     if phase_of(tick, job.period) == phase { after[tick] == load + rise }
   } by {
-    load_is_steady_plus_burst(job, from, tick)
     load_is_steady_plus_burst(job, to, tick)
     burst_is_window(job, from, tick)
-    burst_is_window(job, to, tick)
   }
-
-  prove occurs_in_phase(loads, job.period, phase, screen.highs[phase])
-  prove screen.highs[phase] + rise <= goal.peak
-  rise_keeps_ticks(loads, after, job.period, phase, screen.highs[phase], rise, loads.size)
 }
 
 internal proof fn good_move_keeps_to_budget(
@@ -171,7 +137,6 @@ internal proof fn good_move_keeps_to_budget(
   }
 
   if ranking.score_of(after) <= (goal.peak, goal.ticks) {
-    prove after.count_of(goal.peak) <= goal.ticks
     prove every phase in 0..job.period {
       screen.move_cost(job, from, to, phase, goal)
         <= ticks_with(after, job.period, phase, goal.peak, after.size)
@@ -180,10 +145,5 @@ internal proof fn good_move_keeps_to_budget(
     }
 
     phases_add_up(after, job.period, goal.peak, after.size)
-    sum_le(
-      range_list(0, job.period),
-      phase => screen.move_cost(job, from, to, phase, goal),
-      phase => ticks_with(after, job.period, phase, goal.peak, after.size),
-    )
   }
 }

@@ -73,7 +73,7 @@ internal fn Profile.stretch_to(edit self, cycle: Int) {
 // Describes the same loads over a shorter cycle, after which they repeat.
 internal fn Profile.shrink_to(edit self, cycle: Int) {
   require 1 <= cycle <= @cycle(), @cycle() % cycle == 0
-  proved require every tick: Int { @load_at(tick) == @load_at(phase_of(tick, cycle)) }
+  proved require every tick, load in @loads { load == @loads[tick % cycle] }
   claim @cycle() == cycle and @total_height == old @total_height
   claim every tick: Int { @load_at(tick) == (old self).load_at(tick) }
 
@@ -93,7 +93,21 @@ internal fn Profile.add(edit self, job: Job, offset: Int) {
   }
 
   @total_height += job.height()
-  add_runs(edit @loads, job, offset, job.steady_load(), job.load)
+  steady_load = job.steady_load()
+  burst_length = job.burst_length()
+  var since_start = (-offset).floor_mod(job.period)
+  for tick in 0..@loads.size {
+    invariant since_start == phase_of(tick - offset, job.period)
+    invariant every done in 0..tick {
+      @loads[done]
+        == (old @loads)[done]
+          + steady_load
+          + if job.is_bursting(offset, done) { job.load } else { 0 }
+    }
+
+    @loads[tick] += steady_load + if since_start < burst_length { job.load } else { 0 }
+    since_start = next_phase(since_start, job.period)
+  }
 }
 
 // Takes away the load of a job that has this offset. The cycle stays as it is.
@@ -108,44 +122,27 @@ internal fn Profile.remove(edit self, job: Job, offset: Int) {
     load_is_steady_plus_burst(job, offset, tick)
   }
 
-  prove every tick, load in @loads {
-    0
-      <= load - job.steady_load() - (if job.is_bursting(offset, tick) { job.load } else { 0 })
-      <= @total_height - job.exact_height()
+  steady_load = job.steady_load()
+  burst_length = job.burst_length()
+  var since_start = (-offset).floor_mod(job.period)
+  for tick in 0..@loads.size {
+    invariant since_start == phase_of(tick - offset, job.period)
+    invariant every done in 0..tick {
+      @loads[done] == (old @loads)[done] - job.exact_load(offset, done)
+    }
+
+    proof load_is_steady_plus_burst(job, offset, tick)
+    @loads[tick] -= steady_load + if since_start < burst_length { job.load } else { 0 }
+    since_start = next_phase(since_start, job.period)
   }
 
   @total_height -= job.height()
-  add_runs(edit @loads, job, offset, -job.steady_load(), -job.load)
 }
 
 // Whether taking the job away would leave a profile.
 internal spec fn Profile.includes(self, job: Job, offset: Int) -> Bool {
-  every tick: Int {
-    0 <= @load_at(tick) - job.exact_load(offset, tick) <= @total_height - job.exact_height()
-  }
-}
-
-// Adds `steady` at every tick, and `burst` on top wherever the job is bursting.
-fn add_runs(edit loads: [Int], job: Job, offset: Int, steady: Int, burst: Int) {
-  require 0 <= offset < job.period
-  proved require every tick, load in loads {
-    0 <= load <= Int.max_value()
-      and 0
-        <= load + steady + (if job.is_bursting(offset, tick) { burst } else { 0 })
-        <= Int.max_value()
-  }
-
-  burst_length = job.burst_length()
-  var since_start = (-offset).floor_mod(job.period)
-  for tick in 0..loads.size {
-    invariant since_start == phase_of(tick - offset, job.period)
-    invariant every done in 0..tick {
-      loads[done]
-        == (old loads)[done] + steady + if job.is_bursting(offset, done) { burst } else { 0 }
-    }
-
-    loads[tick] += steady + if since_start < burst_length { burst } else { 0 }
-    since_start = next_phase(since_start, job.period)
+  every tick, load in @loads {
+    0 <= load - job.exact_load(offset, tick) <= @total_height - job.exact_height()
   }
 }
 

@@ -435,10 +435,10 @@ pub fn Schedule.remove(edit self, name: Str) fails ChangeRefusal {
   prove every tick: Int { @profile.load_at(tick) == combined_load(@placements, tick) }
   prove repeat_after(@placements, @profile.cycle())
   cycle = cycle_of(@placements, @profile.cycle())
-  prove every tick: Int {
-    @profile.load_at(tick) == @profile.load_at(modular.phase_of(tick, cycle))
-  } by {
+  prove every tick, load in @profile.loads { load == @profile.loads[tick % cycle] } by {
     load_repeats(@placements, cycle, tick)
+    prove load == @profile.load_at(tick)
+    prove @profile.loads[tick % cycle] == @profile.load_at(tick % cycle)
   }
 
   @profile.shrink_to(cycle)

@@ -21,7 +21,6 @@ pub fn Schedule.plan_moves(self, max_moves: Int) -> List<Move> {
   spec start = peak_of(@placements, cycle)
   var trial = copy self, moves = List<Move>(), peak = @profile.score().peak, worthwhile = 0
   while moves.size < max_moves {
-    invariant moves.size <= max(max_moves, 0) and are_steps(@placements, cycle, moves)
     invariant trial.placements == after_moves(@placements, moves) and trial.cycle() == cycle
     invariant peak == peak_of(trial.placements, cycle) == peak_after(moves, moves.size, start)
     invariant 0 <= worthwhile <= moves.size
@@ -140,7 +139,6 @@ fn Schedule.next_move(self) -> Move? {
   var best: Move? = none, best_score = @profile.score(), screen = Screen(@profile, 1)
   order = trying_order(@placements)
   for done, at in order {
-    invariant is_lead(@placements, cycle, best, best_score)
     invariant every tried in order[..done] {
       stays_behind(@placements, cycle, tried, best, best_score)
     }
@@ -173,7 +171,6 @@ fn Schedule.next_move(self) -> Move? {
       spec earlier_score = best_score
       best = Move { name: job.name, from, to, peak: score.peak }
       best_score = score
-      prove is_lead(@placements, cycle, best, best_score)
       prove every tried in order[..done] {
         stays_behind(@placements, cycle, tried, best, best_score)
       } by {

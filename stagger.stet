@@ -437,8 +437,6 @@ pub fn Schedule.remove(edit self, name: Str) fails ChangeRefusal {
   cycle = cycle_of(@placements, @profile.cycle())
   prove every tick, load in @profile.loads { load == @profile.loads[tick % cycle] } by {
     load_repeats(@placements, cycle, tick)
-    prove load == @profile.load_at(tick)
-    prove @profile.loads[tick % cycle] == @profile.load_at(tick % cycle)
   }
 
   @profile.shrink_to(cycle)

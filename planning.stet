@@ -139,6 +139,8 @@ fn Schedule.next_move(self) -> Move? {
   var best: Move? = none, best_score = @profile.score(), screen = Screen(@profile, 1)
   order = trying_order(@placements)
   for done, at in order {
+    // The lead is a real move, if there's one yet, and no job that was tried beats it.
+    invariant is_lead(@placements, cycle, best, best_score)
     invariant every tried in order[..done] {
       stays_behind(@placements, cycle, tried, best, best_score)
     }

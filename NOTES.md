@@ -1,10 +1,11 @@
 # Notes
 
 ## Open questions about the spec
-None.
+- What should an update do if the new description doesn't permit the job's present offset, as when a job at 45 goes from a period of 60 to one of 30? The ticket says that the job keeps its offset, but that would break rule 2, and any other offset would be a move that nobody asked for. So it's refused, and README.md shows how to make such a change.
+- The ticket only names one refusal for an update, the unknown name. Is it right that one is also refused for a cycle over the limit, or loads that don't fit in an Int? Rules 5 and 8 need that.
 
 ## Rules that must always hold
-1. A job moves or goes only when I ask for that job by name. Adding and planning never move one.
+1. A job moves or goes only when I ask for that job by name. Adding, updating and planning never move one.
 2. My job never has an offset that I didn't permit.
 3. When my job is added, no other permitted offset would give a lower peak with the jobs that are there then.
 4. The peak is exact: the load reaches it and never goes over it, and the jobs that are named add up to it.
@@ -16,12 +17,15 @@ None.
 10. A job or a batch is refused only for a name that's taken, a cycle over my limit or loads that don't fit in an Int, and the job and the reason that I'm given are true.
 11. After a restart, my jobs go back in at their saved offsets, and make the same load.
 12. Writing a job's permitted offsets in another way that permits the same ones changes no job's offset.
-13. After any additions, moves and removals, the peak, the loads and the cycle are exactly those of the jobs that remain, and only those jobs count toward a refusal.
+13. After any additions, moves, removals and updates, the peak, the loads and the cycle are exactly those of the jobs that remain, as they're now described. Nothing else counts toward an offset, a plan or a refusal.
 14. A move or a removal is refused only for an unknown name, or a move for an offset that the job doesn't permit. I'm given the name and the true reason, and nothing changes.
 15. A moved job keeps its permitted offsets as I wrote them, and its position in the placements.
 16. If I make a plan's moves in order, each is accepted and gives exactly the peak that it states. The peak never rises on the way, and a plan that isn't empty ends lower than it began.
 17. Each step of a plan gives a job the offset that it would get if it were added to all the others. Of those moves it's the one that leaves the lowest peak, then the fewest ticks at that peak, and then has the first name.
 18. A plan stops at my limit, or when no such move leaves a lower peak or the same peak at fewer ticks. It ends with the last move that lowered the peak.
+19. An updated job keeps its offset, and shows its new description as I wrote it. Every job keeps its position in the placements, and all the others are just as they were. An update never adds a job.
+20. An update is refused only for an unknown name, a present offset that the new description doesn't permit, a cycle over my limit or loads that don't fit in an Int. The old description doesn't count toward those. I'm given the name and a true reason, and nothing changes.
+21. Updating a job to just what it already is, is accepted and changes nothing.
 
 ## Other rules
 - A job has always been repeating, so a run that crosses the end of the cycle also counts at tick 0.
@@ -31,4 +35,5 @@ None.
 - A job looks only at the jobs before it, and leaves no room for the rest of its batch. One-tick jobs with periods 4, 4 and 2 and loads 3, 3 and 2 get offsets 0, 1 and 0, for a peak of 5, though 0, 2 and 1 would give 3.
 - The "most demanding" job is the one that makes the most load at once, counting its overlapping runs, and not the one with the highest average load.
 - If jobs that are checked for collisions share a name, that name can be paired with itself, and two entries can read alike.
+- If an update could be refused for several reasons, it gets the first in the order of rule 20.
 - The package has no licence for now.

@@ -131,6 +131,30 @@ ChangeRefusal is Shown {
   }
 }
 
+// Says why the job with this name couldn't be updated.
+pub data UpdateRefusal { name: Text, reason: UpdateReason }
+
+pub type UpdateReason =
+  | unknown_name
+  // This holds the job's present offset.
+  | offset_not_permitted(Int)
+  // This holds the schedule's `max_cycle`.
+  | cycle_too_long(Int)
+  | total_load_too_large
+
+UpdateRefusal is Shown {
+  fn text(self) -> Text {
+    problem = match @reason {
+      :unknown_name => "no job has that name"
+      :offset_not_permitted(offset) => "it would no longer permit its present offset, {offset}"
+      :cycle_too_long(limit) => "the common cycle would be longer than max_cycle, {limit} ticks"
+      :total_load_too_large => "the loads of all the jobs wouldn't fit in an Int together"
+    }
+
+    "can't update job \"{@name}\": {problem}"
+  }
+}
+
 pub type Schedule {
   pub readonly max_cycle: CycleLimit,
   // These are in the order that they were added.
@@ -154,8 +178,8 @@ pub type Schedule {
     0 <= at < @placements.size and @placements[at].job.name == name
   }
   claim every tick: Int { @profile.load_at(tick) == combined_load(@placements, tick) }
-  // No other call moves or drops a job.
-  claim every method except [move, remove] { (old @placements).is_prefix_of(@placements) }
+  // No other call moves, drops or alters a job.
+  claim every method except [move, remove, update] { (old @placements).is_prefix_of(@placements) }
 
 pub fn Schedule.new(max_cycle: CycleLimit = default_max_cycle) -> Schedule {
   claim result.max_cycle == max_cycle and result.placements.is_empty()
@@ -440,6 +464,39 @@ pub fn Schedule.remove(edit self, name: Str) fails ChangeRefusal {
   }
 
   @profile.shrink_to(cycle)
+}
+
+// Puts this job in the place of the one with its name, at the same offset and position, even if
+// that raises the peak.
+pub fn Schedule.update(edit self, take job: Job) fails UpdateRefusal {
+  name = job.name
+  at = @positions.get(name) else fail UpdateRefusal { name, reason: :unknown_name }
+  Placement { job: former, offset } = @placements[at]
+  if not job.permits(offset) {
+    fail UpdateRefusal { name, reason: :offset_not_permitted(offset) }
+  }
+
+  // The former description doesn't count toward either limit.
+  others_cycle = cycle_without(@placements, at, @profile.cycle())
+  cycle = common_cycle(others_cycle, job.period, @max_cycle)
+    else fail UpdateRefusal { name, reason: :cycle_too_long(@max_cycle) }
+  if job.height() > Int.max_value() - (@profile.total_height - former.height()) {
+    fail UpdateRefusal { name, reason: :total_load_too_large }
+  }
+
+  // It shrinks first, since a cycle that suited both descriptions could be over the limit.
+  @profile.remove(former, offset)
+  @profile.shrink_to(others_cycle)
+  @profile.stretch_to(cycle)
+  @profile.add(job, offset)
+  @placements[at].job = job
+}
+
+// Returns the cycle of all the jobs but the one at this position, given a common multiple.
+fn cycle_without(placements: [Placement], at: Int, multiple: CycleLimit) -> Int {
+  earlier = cycle_of(placements[..at], multiple)
+  later = cycle_of(placements[at + 1..], multiple)
+  common_cycle(earlier, later, multiple) else panic("both cycles divide the multiple")
 }
 
 // Returns the least common multiple of the periods, given a common multiple.

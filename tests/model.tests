@@ -1,4 +1,6 @@
-import stagger { ChangeRefusal, Job, Move, Offsets, Placement, Refusal, Schedule, Share }
+import stagger {
+  ChangeRefusal, Job, Move, Offsets, Placement, Refusal, Schedule, Share, UpdateRefusal,
+}
 import ./plain { DrawnJobs, Pick, highest, horizon, idle, named, permitted, with_runs }
 
 test "each job gets a permitted offset with the lowest peak, and no other moves" (
@@ -159,11 +161,22 @@ fn offset_if_added(placements: [Placement], job: Job) -> Int {
     else panic("no offset is permitted")
 }
 
-// The first pick chooses a job, and a move's second chooses an offset.
-type Change = add(Pick) | move(Pick, Pick) | remove(Pick)
+fn cycle_of(placements: [Placement]) -> Int {
+  cycles = List.filled_by(horizon, index => index + 1)
+  cycles.first_where(cycle => placements.all(placed => cycle % placed.job.period == 0))
+    else panic("every period divides the horizon")
+}
+
+fn renamed(job: Job, name: Str) -> Job {
+  Job(name, job.period, job.duration, job.load, job.offsets)
+}
+
+// The first pick chooses a job. A move's second chooses an offset, and an update's chooses the job
+// whose description it takes.
+type Change = add(Pick) | move(Pick, Pick) | remove(Pick) | update(Pick, Pick)
 type Changes = List<Change> where it.size <= 12
 
-test "after any additions, moves and removals, the schedule is that of the jobs that remain" (
+test "after any additions, moves, removals and updates, the schedule is that of its present jobs" (
   drawn: DrawnJobs,
   changes: Changes,
 ) {
@@ -173,7 +186,7 @@ test "after any additions, moves and removals, the schedule is that of the jobs 
   var model = copy schedule.placements
   for change in changes {
     job = match change {
-      :add(pick) | :move(pick, _) | :remove(pick) => jobs[pick % jobs.size]
+      :add(pick) | :move(pick, _) | :remove(pick) | :update(pick, _) => jobs[pick % jobs.size]
     }
 
     name = job.name
@@ -186,8 +199,8 @@ test "after any additions, moves and removals, the schedule is that of the jobs 
       (:add(_), some(_)) => expect schedule.add(job) fails Refusal { name, reason: :duplicate_name }
       (:move(_, pick), some(at)) => {
         // This includes one offset on each side of the period.
-        offset = (pick + 1) % (job.period + 2) - 1
-        if permitted(job).has(offset) {
+        offset = (pick + 1) % (model[at].job.period + 2) - 1
+        if permitted(model[at].job).has(offset) {
           schedule.move(name, offset)
           model[at].offset = offset
         } else {
@@ -205,6 +218,19 @@ test "after any additions, moves and removals, the schedule is that of the jobs 
       (:remove(_), none) => {
         expect schedule.remove(name) fails ChangeRefusal { name, reason: :unknown_name }
       }
+      (:update(_, pick), some(at)) => {
+        updated = renamed(jobs[pick % jobs.size], name)
+        if permitted(updated).has(model[at].offset) {
+          schedule.update(updated)
+          model[at].job = updated
+        } else {
+          refusal = UpdateRefusal { name, reason: :offset_not_permitted(model[at].offset) }
+          expect schedule.update(updated) fails refusal
+        }
+      }
+      (:update(_, _), none) => {
+        expect schedule.update(job) fails UpdateRefusal { name, reason: :unknown_name }
+      }
     }
 
     expect schedule.placements == model
@@ -217,9 +243,29 @@ test "after any additions, moves and removals, the schedule is that of the jobs 
     expect List.filled_by(horizon, tick => schedule.load_at(tick)) == loads
     peak = schedule.peak()
     expect peak.load == highest(loads) and peak.tick == loads.find(peak.load)
-    cycles = List.filled_by(horizon, index => index + 1)
-    expect schedule.cycle()
-      == cycles.first_where(cycle => model.all(placed => cycle % placed.job.period == 0))
+    expect schedule.cycle() == cycle_of(model)
+  }
+}
+
+test "an update is refused just when the cycle of the jobs as they would be is over the limit" (
+  drawn: DrawnJobs,
+  limit: SmallLimit,
+) {
+  var schedule = Schedule.new(limit)
+  _ = schedule.add_all(["a", "b", "c"].map(name => Job(name, 1, 1)))
+  for index, job in named(drawn, "job") {
+    before = schedule
+    var model = copy schedule.placements
+    at = index % model.size
+    model[at].job = Job(model[at].job.name, job.period, job.duration, job.load)
+    if cycle_of(model) <= limit {
+      schedule.update(model[at].job)
+      expect schedule.placements == model and schedule.cycle() == cycle_of(model)
+    } else {
+      refusal = UpdateRefusal { name: model[at].job.name, reason: :cycle_too_long(limit) }
+      expect schedule.update(model[at].job) fails refusal
+      expect schedule == before
+    }
   }
 }
 
@@ -284,6 +330,17 @@ test "a plan is what trying every job at every step gives" (
 ) {
   schedule = lumpy(named(drawn, "job"), spread)
   expect schedule.plan_moves(limit) == plain_plan(schedule.placements, limit)
+}
+
+test "a plan goes by the jobs' new descriptions" (drawn: DrawnJobs, limit: MoveLimit) {
+  var schedule = Schedule.new()
+  model = named(drawn, "job").map(job => Placement { job, offset: permitted(job)[0] })
+  for placed in model {
+    _ = schedule.add(Job(placed.job.name, horizon, 7, 9, :fixed(placed.offset)))
+  }
+
+  for placed in model { schedule.update(placed.job) }
+  expect schedule.plan_moves(limit) == plain_plan(model, limit)
 }
 
 test "a plan's moves are accepted, give their peaks, never raise it and end by lowering it" (

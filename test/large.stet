@@ -16,8 +16,19 @@ fn longest_cycle() {
   schedule.move("d", 0)
   plan = schedule.plan_moves(Int.max_value())
   check(plan == [Move { name: "a", from: 0, to: 3 * quarter, peak: 1 }], "one move parts them")
+  schedule.update(Job("d", quarter, 1, load: 7))
+  check(schedule.load_at(3 * quarter) == 7, "an updated job runs four times as often")
   for name in ["a", "b", "c", "d"] { schedule.remove(name) }
   check(schedule.cycle() == 1, "the cycle goes with the last job")
+}
+
+// A cycle that suited both descriptions would have about 10^14 ticks.
+fn from_one_long_cycle_to_another() {
+  var schedule = Schedule.new()
+  _ = schedule.add(Job("a", default_max_cycle - 1, 1, offsets: :fixed(5)))
+  schedule.update(Job("a", default_max_cycle, 1))
+  check(schedule.cycle() == default_max_cycle, "the cycle follows an update")
+  check(schedule.peak().tick == 5, "the job stays where it is")
 }
 
 fn many_jobs() {
@@ -30,6 +41,8 @@ fn many_jobs() {
   check(schedule.plan_moves(10).last()?.peak == 59_990, "ten moves take ten jobs off the pile")
   for index in 0..100 { schedule.remove("job {index}") }
   check(schedule.peak().load == 59_900, "a hundred more retire")
+  for index in 100..200 { schedule.update(Job("job {index}", 120, 5, load: 2)) }
+  check(schedule.peak().load == 60_000 and schedule.cycle() == 120, "a hundred are updated")
 }
 
 fn long_lists() {
@@ -81,6 +94,7 @@ fn long_lists_of_one_offset() {
 
 fn main() {
   longest_cycle()
+  from_one_long_cycle_to_another()
   many_jobs()
   long_lists()
   long_lists_of_one_offset()

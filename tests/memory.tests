@@ -1,6 +1,6 @@
 // What the calls ask of the heap. Unlike their time, it's the same on every run.
 import sim
-import stagger { Job, Refusal, Schedule }
+import stagger { Job, Refusal, Schedule, UpdateRefusal }
 import ./plain { DrawnJobs, horizon, named }
 
 test "a small batch doesn't pay for the jobs that are already placed" {
@@ -15,6 +15,30 @@ test "a move pays for neither the cycle, the other jobs nor its own list of offs
   for index in 0..300 { _ = schedule.add(Job("job {index}", 60, 5)) }
   _ = schedule.add(Job("listed", 6_000, 5, offsets: :one_of(List.filled_by(6_000, at => at))))
   expect sim.bytes_allocated(() => schedule.move("listed", 5_999)) < 1_000
+}
+
+test "an update pays for neither the other jobs nor the old list of offsets" {
+  var schedule = Schedule.new()
+  _ = schedule.add(Job("listed", 6_000, 5, offsets: :one_of(List.filled_by(6_000, at => at))))
+  for index in 0..300 {
+    _ = schedule.add(Job("job {index}", 6_000, 5, offsets: :fixed(index)))
+  }
+
+  expect sim.bytes_allocated(() => schedule.update(Job("listed", 60, 5))) < 1_000
+}
+
+test "an update is refused before its cycle is examined" {
+  var schedule = Schedule.new()
+  _ = schedule.add_all([Job("a", 11, 1), Job("b", 11, 1)])
+  refused = each(
+    Job("ghost", 500_000, 1),
+    Job("a", 500_000, 1, offsets: :fixed(7)),
+    Job("a", 1_000_000, 1),
+    Job("a", 500_000, 1, load: Int.max_value()),
+  )
+
+  bytes = sim.bytes_allocated(() => { expect schedule.update(refused) fails UpdateRefusal { .. } })
+  expect bytes < 1_000
 }
 
 test "a batch whose cycle is too long is refused before any of it is examined" {

@@ -58,6 +58,12 @@ fn piled_fleet() {
   check(moving < adding * 2, "moving, at {moving}, is about as quick as adding, at {adding}")
   check(plan_and_move(edit schedule, adding) == 10, "a pile takes all ten moves")
   check(schedule.peak().load == 990 * 991 / 2, "the ten heaviest jobs have left the pile")
+
+  updating = time_of(() => {
+    for job in jobs { schedule.update(Job(job.name, week, 1_200)) }
+  })
+
+  check(updating < adding * 2, "updating, at {updating}, is about as quick as adding, at {adding}")
 }
 
 fn main() {

@@ -142,6 +142,41 @@ pub fn add_ignores_way_of_writing(
   offset == other_offset
 }
 
+// And it holds for an update.
+pub fn update_ignores_way_of_writing(
+  edit one: Schedule,
+  edit other: Schedule,
+  job: Job,
+  rewritten: Job,
+) -> Bool {
+  proved require one.max_cycle == other.max_cycle
+  proved require are_placed_alike(one.placements, other.placements), are_alike(job, rewritten)
+  claim result and are_placed_alike(one.placements, other.placements)
+
+  proof alike_updates_are_accepted(one, other, job, rewritten)
+  var is_accepted = true, is_other_accepted = true
+  one.update(job) catch _ { is_accepted = false }
+  other.update(rewritten) catch _ { is_other_accepted = false }
+  is_accepted == is_other_accepted
+}
+
+proof fn alike_updates_are_accepted(one: Schedule, other: Schedule, job: Job, rewritten: Job) {
+  require one.max_cycle == other.max_cycle
+  require are_placed_alike(one.placements, other.placements), are_alike(job, rewritten)
+
+  spec updated = stagger.with_update(one.placements, job)
+  spec other_updated = stagger.with_update(other.placements, rewritten)
+  claim one.accepts_update(job) == other.accepts_update(rewritten)
+  claim are_placed_alike(updated, other_updated)
+
+  prove are_placed_alike(updated, other_updated)
+  prove updated.map(placed => placed.job.exact_height())
+    == other_updated.map(placed => placed.job.exact_height())
+  prove every ticks: Int {
+    repeat_after(updated, ticks) == repeat_after(other_updated, ticks)
+  }
+}
+
 proof fn alike_batches_are_accepted(
   one: Schedule,
   other: Schedule,

@@ -469,6 +469,25 @@ pub fn Schedule.remove(edit self, name: Str) fails ChangeRefusal {
 // Puts this job in the place of the one with its name, at the same offset and position, even if
 // that raises the peak.
 pub fn Schedule.update(edit self, take job: Job) fails UpdateRefusal {
+  claim if succeeds { @placements == with_update(old @placements, old job) }
+  claim if fails { identical(self, old self) }
+
+  // It's refused just when there's a true reason, and it gives one.
+  claim succeeds == (old self).accepts_update(old job)
+  claim if fails UpdateRefusal(refusal) { (old self).explains_update(refusal, old job) }
+
+  // Whatever is asked, no job comes, goes or moves, and no other job is altered.
+  claim @placements.size == old @placements.size and every at, placed in old @placements {
+    @placements[at].job.name == placed.job.name
+      and @placements[at].offset == placed.offset
+      and (placed.job.name == (old job).name or @placements[at] == placed)
+  }
+
+  // A job can always be updated to what it already is.
+  claim if any placed in old @placements { placed.job == old job } {
+    succeeds and identical(self, old self)
+  }
+
   name = job.name
   at = @positions.get(name) else fail UpdateRefusal { name, reason: :unknown_name }
   Placement { job: former, offset } = @placements[at]
@@ -477,6 +496,12 @@ pub fn Schedule.update(edit self, take job: Job) fails UpdateRefusal {
   }
 
   // The former description doesn't count toward either limit.
+  proof profile_includes_job(self, at)
+  proof update_changes_one_job(self, at, job)
+  spec before = self
+  spec others = @placements.without(at)
+  spec updated = with_update(@placements, job)
+  prove repeat_after(@placements, @profile.cycle())
   others_cycle = cycle_without(@placements, at, @profile.cycle())
   cycle = common_cycle(others_cycle, job.period, @max_cycle)
     else fail UpdateRefusal { name, reason: :cycle_too_long(@max_cycle) }
@@ -486,14 +511,67 @@ pub fn Schedule.update(edit self, take job: Job) fails UpdateRefusal {
 
   // It shrinks first, since a cycle that suited both descriptions could be over the limit.
   @profile.remove(former, offset)
+  prove every tick: Int { @profile.load_at(tick) == combined_load(others, tick) }
+  prove repeat_after(others, @profile.cycle()) and repeat_after(others, others_cycle)
+  prove every tick, load in @profile.loads { load == @profile.loads[tick % others_cycle] } by {
+    load_repeats(others, others_cycle, tick)
+  }
+
+  prove is_cycle_of(updated, cycle) and repeat_after(updated, cycle)
   @profile.shrink_to(others_cycle)
   @profile.stretch_to(cycle)
   @profile.add(job, offset)
   @placements[at].job = job
+  prove @placements == updated
+  proof placements_decide_profile(before, self)
+}
+
+// The same offsets in the same order, and only the job with this one's name is replaced.
+pub spec fn with_update(placements: [Placement], job: Job) -> [Placement] {
+  placements.map(placed => if placed.job.name == job.name {
+    Placement { ..placed, job }
+  } else {
+    placed
+  })
+}
+
+// The job has to permit its present offset, and the jobs as they would be have to be within both
+// limits.
+pub spec fn Schedule.accepts_update(self, job: Job) -> Bool {
+  (any placed in @placements { placed.job.name == job.name and job.permits(placed.offset) })
+    and @has_cycle_for_update(job)
+    and @has_room_for_update(job)
+}
+
+pub spec fn Schedule.has_cycle_for_update(self, job: Job) -> Bool {
+  any ticks in 1..=@max_cycle { repeat_after(with_update(@placements, job), ticks) }
+}
+
+pub spec fn Schedule.has_room_for_update(self, job: Job) -> Bool {
+  with_update(@placements, job).sum(placed => placed.job.exact_height()) <= Int.max_value()
+}
+
+pub spec fn Schedule.explains_update(self, refusal: UpdateRefusal, job: Job) -> Bool {
+  refusal.name == job.name and match refusal.reason {
+    :unknown_name => not @has_job(job.name)
+    :offset_not_permitted(offset) => not job.permits(offset)
+      and any placed in @placements { placed.job.name == job.name and placed.offset == offset }
+    :cycle_too_long(limit) => limit == @max_cycle and not @has_cycle_for_update(job)
+    :total_load_too_large => not @has_room_for_update(job)
+  }
 }
 
 // Returns the cycle of all the jobs but the one at this position, given a common multiple.
 fn cycle_without(placements: [Placement], at: Int, multiple: CycleLimit) -> Int {
+  require 0 <= at < placements.size
+  proved require repeat_after(placements, multiple)
+  claim is_cycle_of(placements.without(at), result) and result <= multiple
+
+  prove every ticks: Int {
+    repeat_after(placements.without(at), ticks)
+      == (repeat_after(placements[..at], ticks) and repeat_after(placements[at + 1..], ticks))
+  }
+
   earlier = cycle_of(placements[..at], multiple)
   later = cycle_of(placements[at + 1..], multiple)
   common_cycle(earlier, later, multiple) else panic("both cycles divide the multiple")

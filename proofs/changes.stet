@@ -1,4 +1,5 @@
-// Why taking a job's load out of the profile leaves the profile of the other jobs.
+// Why taking a job's load out of the profile leaves the profile of the other jobs, and what an
+// update then adds to those.
 
 part of stagger
 
@@ -39,5 +40,36 @@ proof fn load_repeats(placements: [Placement], cycle: Int, tick: Int) {
     modular.whole_cycles_keep_phase(tick, last.offset, cycle, last.job.period)
     jobs.load_is_steady_plus_burst(last.job, last.offset, tick)
     jobs.load_is_steady_plus_burst(last.job, last.offset, modular.phase_of(tick, cycle))
+  }
+}
+
+proof fn update_changes_one_job(schedule: Schedule, at: Int, job: Job) {
+  require 0 <= at < schedule.placements.size, schedule.placements[at].job.name == job.name
+
+  spec placements = schedule.placements
+  spec offset = placements[at].offset
+  spec updated = with_update(placements, job)
+  claim updated == placements.with_item_at(at, Placement { job, offset })
+  claim updated.sum(placed => placed.job.exact_height())
+    == schedule.profile.total_height - placements[at].job.exact_height() + job.exact_height()
+
+  claim every ticks: Int {
+    repeat_after(updated, ticks)
+      == (repeat_after(placements.without(at), ticks) and ticks % job.period == 0)
+  }
+
+  prove updated == placements.with_item_at(at, Placement { job, offset })
+}
+
+proof fn placements_decide_profile(one: Schedule, other: Schedule) {
+  claim if one.placements == other.placements { identical(one.profile, other.profile) }
+
+  if one.placements == other.placements {
+    prove repeat_after(one.placements, one.cycle())
+      and repeat_after(other.placements, other.cycle())
+    prove one.cycle() % other.cycle() == 0 and other.cycle() % one.cycle() == 0
+    prove one.cycle() == other.cycle()
+    profile_has_loads(one)
+    profile_has_loads(other)
   }
 }

@@ -28,6 +28,7 @@ pub fn use_all(limit: CycleLimit, period: Int, duration: Int, load: Int, offsets
   _ = schedule.add_all([job, job]) catch e { _ = "{e}" }
   for move in schedule.plan_moves(load) { schedule.move(move.name, move.to) catch e { _ = "{e}" } }
   schedule.move("a", period) catch e { _ = "{e}" }
+  schedule.update(job) catch e { _ = "{e}" }
   schedule.remove("a") catch e { _ = "{e}" }
   _ = (schedule.peak(), schedule.cycle(), schedule.load_at(load), schedule.offset_of("a"))
   _ = (job.permits(load), stagger.unavoidable_collisions([job, job]))

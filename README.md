@@ -49,6 +49,7 @@ It fails with `InvalidJob` if the period or the duration is under 1, the load is
 | `add_all(jobs)` | Places all of the jobs or none, and returns their offsets in the order that you listed them. |
 | `move(name, offset)` | Gives a job any offset that it permits, even its present one or one that raises the peak. It keeps its `offsets` as written, and its position in `placements`. |
 | `remove(name)` | Takes a job out. Its load goes, its name is free again, and the cycle becomes that of the jobs that remain. |
+| `update(job)` | Replaces the job that has this one's name. It keeps its offset, and its position in `placements`. See "Updating a job". |
 | `plan_moves(max_moves)` | Lists a few moves that would lower the peak, and changes nothing. See "Lowering the peak". |
 | `peak()` | The highest `load`, the first `tick` that has it, and the `jobs` that make it up there, each with its `name` and `load`. |
 | `offset_of(name)`, `placements` | One job's offset, or every job with its offset. |
@@ -63,7 +64,25 @@ It fails with `InvalidJob` if the period or the duration is under 1, the load is
 - **Which order.** `add_all` first places the jobs that permit just one offset, so that the others can steer round them. Those are `:fixed(5)`, `:between(5, 5)`, `:one_of([5])` and `:one_of([5, 5])` alike, and any job with a period of 1. Then it places the jobs that have a choice, however small. In each group, the highest load at once goes first. A tie goes to the job that runs for more of its period, and then by name, so the order of your list doesn't change any offset.
 - **One job at a time.** Each choice is the best at the moment when the job is added. Moving the jobs before it might give a lower peak still, and jobs that could each avoid the others may still end up meeting.
 - **After a restart,** make a new schedule, add the jobs and move each to its saved offset, as under "Bringing in a running fleet". Giving each its saved offset as `:fixed(offset)` restores the same load, but loses its permitted offsets, so it can't be moved.
-- **Cost.** Adding a job takes time in proportion to the cycle, alone or in a batch, and a refusal comes before any job is placed. A thousand jobs over a week of seconds take about 5 seconds, or 10 if they're all weekly. A schedule keeps 8 bytes for each tick of the cycle, and a search briefly needs up to about 50 more for each tick of the job's period. A move takes no longer than about an addition, and a removal also goes through the other jobs. Finding collisions looks at every pair of jobs, and goes through their `:one_of` lists again for each pair. A thousand jobs that each list thousands of offsets take about 20 seconds.
+- **Cost.** Adding a job takes time in proportion to the cycle, alone or in a batch, and a refusal comes before any job is placed. A thousand jobs over a week of seconds take about 5 seconds, or 10 if they're all weekly. A schedule keeps 8 bytes for each tick of the cycle, and a search briefly needs up to about 50 more for each tick of the job's period. A move takes no longer than about an addition, and a removal also goes through the other jobs. An update takes no longer than about a removal and an addition. Finding collisions looks at every pair of jobs, and goes through their `:one_of` lists again for each pair. A thousand jobs that each list thousands of offsets take about 20 seconds.
+
+## Updating a job
+```stet
+schedule.update(Job("backup", period: 60, duration: 20, load: 5))
+```
+
+The period, duration, load and permitted offsets all replace the old ones, so a `load` or `offsets` that you leave out goes back to its default. The job stays where it is even if the peak rises, and you can ask for a plan afterwards. The loads, the peak, the cycle and all later calls go by the new description alone.
+
+`update` fails with `UpdateRefusal`, which has the `name` and a `reason`, and then nothing changes.
+
+| `reason` | When |
+|-|-|
+| `:unknown_name` | No job has that name. An update never adds one. |
+| `:offset_not_permitted(offset)` | The new description doesn't permit the job's present offset, as when a job at 45 is given a period of 30. |
+| `:cycle_too_long(max_cycle)` | The common cycle with the other jobs would be over your limit. |
+| `:total_load_too_large` | Its load and the other jobs' wouldn't fit in an Int together. |
+
+If the present offset is the trouble, first `move` the job to one that both descriptions permit. If there's none, update it to the description with the longer period but with `:anywhere`, move it, and then update it to what you want.
 
 ## Lowering the peak
 `plan_moves(max_moves)` returns a list of `Move { name, from, to, peak }`, where `peak` is the peak load after that move. Make them in order, with `move`. The plan is worked out a step at a time, each as if the earlier ones had been made:
@@ -97,19 +116,21 @@ A job's present offset has to be one that it permits, or that move is refused.
 ## What's proved
 - No call panics or runs forever, whatever jobs you give it, as long as memory lasts.
 - `Job(…)` accepts just the valid jobs, and the flaw that it names is one that the job has.
-- Only `move` and `remove` move or drop a job, and just the one that you name. The jobs keep their order and their permitted offsets, and any refusal changes nothing.
+- Only `move` and `remove` move or drop a job, and just the one that you name. Only `update` alters a job's description, including its permitted offsets. The jobs keep their order, and any refusal changes nothing.
 - Every job's offset is always one that it permits.
 - When a job is added, no other permitted offset would give a lower peak with the jobs that are there then.
 - That offset is the one that meets the lowest load, then the least in total, and then is the earliest.
 - `add_all` adds just the jobs that you listed, in the order under "Which order", and returns each one's own offset.
 - However you list a batch, either it's always refused or its jobs get the same offsets.
-- Writing any job's permitted offsets in another way that permits the same ones changes no job's offset, nor whether a job or a batch is refused.
-- A job or a batch is refused in just the three cases above. The refusal names the first job that can't go in, and its reason is true of that job.
+- Writing any job's permitted offsets in another way that permits the same ones changes no job's offset, nor whether a job, a batch or an update is refused.
+- A job or a batch is refused in just the three cases under "Schedules". The refusal names the first job that can't go in, and its reason is true of that job.
 - The load first reaches the reported peak at the reported tick, and never goes over it. The jobs that are named are those that make load there, once each and in the order that they were placed, and their shares add up to the peak. `load_at` and `offset_of` are exact too.
 - A new schedule with the same limit accepts all of your jobs at their saved offsets. Each keeps its offset, and the load at every tick is as it was.
 - The cycle is the least common multiple of the periods, and is never over your limit.
 - A move or a removal is refused just for an unknown name, or a move for an offset that isn't permitted. The refusal gives that name and the true reason.
-- All of the above holds after any additions, moves and removals, of the jobs that remain.
+- An update gives the job with that name just the description that you wrote. Every job keeps its offset and its position, and the others are as they were. Updating a job to what it already is, is accepted and changes nothing.
+- An update is refused in just the four cases under "Updating a job". The refusal gives the name and a true reason.
+- All of the above holds after any additions, moves, removals and updates, of the jobs that remain, as they're now described.
 - A plan is the one that the four steps give, and has no more moves than your limit.
 - If you make a plan's moves in order, each finds its job at `from`, is accepted and gives the peak that it states. The peak never rises, and a plan that isn't empty ends lower than it began.
 - A pair is reported as a collision just when no permitted offsets keep the two apart. Each such pair of your list is reported once, in the list's order, even if names repeat.
@@ -128,6 +149,7 @@ A job's present offset has to be one that it permits, or that move is refused.
 - That putting a batch in order takes about one pass through its `:one_of` lists.
 - That adding jobs only allocates for the cycle and the new jobs, and a refusal only for the jobs that were offered.
 - That a move allocates next to nothing, and that moving jobs or planning ten moves takes about as long as adding them.
+- That updating a thousand weekly jobs takes less than twice as long as adding them, and that a refused update allocates next to nothing.
 - That writing the permitted offsets in another way changes no plan.
 - That a program which says `must not panic` can add the package and make every call.
 

@@ -169,7 +169,6 @@ proof fn alike_updates_are_accepted(one: Schedule, other: Schedule, job: Job, re
   claim one.accepts_update(job) == other.accepts_update(rewritten)
   claim are_placed_alike(updated, other_updated)
 
-  prove are_placed_alike(updated, other_updated)
   prove updated.map(placed => placed.job.exact_height())
     == other_updated.map(placed => placed.job.exact_height())
   prove every ticks: Int {

@@ -567,11 +567,6 @@ fn cycle_without(placements: [Placement], at: Int, multiple: CycleLimit) -> Int 
   proved require repeat_after(placements, multiple)
   claim is_cycle_of(placements.without(at), result) and result <= multiple
 
-  prove every ticks: Int {
-    repeat_after(placements.without(at), ticks)
-      == (repeat_after(placements[..at], ticks) and repeat_after(placements[at + 1..], ticks))
-  }
-
   earlier = cycle_of(placements[..at], multiple)
   later = cycle_of(placements[at + 1..], multiple)
   common_cycle(earlier, later, multiple) else panic("both cycles divide the multiple")

@@ -57,8 +57,6 @@ proof fn update_changes_one_job(schedule: Schedule, at: Int, job: Job) {
     repeat_after(updated, ticks)
       == (repeat_after(placements.without(at), ticks) and ticks % job.period == 0)
   }
-
-  prove updated == placements.with_item_at(at, Placement { job, offset })
 }
 
 proof fn placements_decide_profile(one: Schedule, other: Schedule) {
@@ -67,9 +65,9 @@ proof fn placements_decide_profile(one: Schedule, other: Schedule) {
   if one.placements == other.placements {
     prove repeat_after(one.placements, one.cycle())
       and repeat_after(other.placements, other.cycle())
+
+    // The periods are the same, so each cycle divides the other.
     prove one.cycle() % other.cycle() == 0 and other.cycle() % one.cycle() == 0
     prove one.cycle() == other.cycle()
-    profile_has_loads(one)
-    profile_has_loads(other)
   }
 }

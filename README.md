@@ -114,31 +114,32 @@ for move in schedule.plan_moves(5) {
 A job's present offset has to be one that it permits, or that move is refused.
 
 ## What's proved
+These hold after any additions, moves, removals and updates. They go by the jobs that remain, as they're now described.
+
 - No call panics or runs forever, whatever jobs you give it, as long as memory lasts.
 - `Job(…)` accepts just the valid jobs, and the flaw that it names is one that the job has.
 - Only `move` and `remove` move or drop a job, and just the one that you name. Only `update` alters a job's description, including its permitted offsets. The jobs keep their order, and any refusal changes nothing.
 - Every job's offset is always one that it permits.
 - When a job is added, no other permitted offset would give a lower peak with the jobs that are there then.
-- That offset is the one that meets the lowest load, then the least in total, and then is the earliest.
+- The offset that it gets is the one under "Which offset": it meets the lowest load, then the least in total, and then is the earliest.
 - `add_all` adds just the jobs that you listed, in the order under "Which order", and returns each one's own offset.
-- However you list a batch, either it's always refused or its jobs get the same offsets.
-- Writing any job's permitted offsets in another way that permits the same ones changes no job's offset, nor whether a job, a batch or an update is refused.
+- The order in which you list a batch changes neither its jobs' offsets nor whether it's refused.
+- Writing the same permitted offsets in another way, such as `:between(5, 5)` for `:fixed(5)`, changes neither the offset that any job gets when it's added, nor whether a job, a batch or an update is refused. That it changes no plan is only tested.
 - A job or a batch is refused in just the three cases under "Schedules". The refusal names the first job that can't go in, and its reason is true of that job.
 - The load first reaches the reported peak at the reported tick, and never goes over it. The jobs that are named are those that make load there, once each and in the order that they were placed, and their shares add up to the peak. `load_at` and `offset_of` are exact too.
-- A new schedule with the same limit accepts all of your jobs at their saved offsets. Each keeps its offset, and the load at every tick is as it was.
+- After a restart, a new schedule with the same limit accepts all of your jobs, each `:fixed` at its saved offset. Each keeps its offset, and the load at every tick is as it was.
 - The cycle is the least common multiple of the periods, and is never over your limit.
 - A move or a removal is refused just for an unknown name, or a move for an offset that isn't permitted. The refusal gives that name and the true reason.
 - An update gives the job with that name just the description that you wrote. Every job keeps its offset and its position, and the others are as they were. Updating a job to what it already is, is accepted and changes nothing.
 - An update is refused in just the four cases under "Updating a job". The refusal gives the name and a true reason.
-- All of the above holds after any additions, moves, removals and updates, of the jobs that remain, as they're now described.
-- A plan is the one that the four steps give, and has no more moves than your limit.
+- A plan is the one that the four steps under "Lowering the peak" give, and has no more moves than your limit.
 - If you make a plan's moves in order, each finds its job at `from`, is accepted and gives the peak that it states. The peak never rises, and a plan that isn't empty ends lower than it began.
 - A pair is reported as a collision just when no permitted offsets keep the two apart. Each such pair of your list is reported once, in the list's order, even if names repeat.
 
 ## Where the proofs stop
 - They don't limit time or memory. With a high `max_cycle`, a long cycle can use up a machine's memory and end your program. One job with a period of 100,000,000 ticks needs about 5 GB.
 - A `max_cycle` outside its range is checked at run time in your own code, and panics there. For a number from outside, use `stagger.CycleLimit.of(n)`, which gives none instead.
-- They cover each job's choice, and don't say that a whole batch or a plan reaches the lowest possible peak.
+- A job's offset is only proved best at the moment when it's added. It may not be after any later change, and a whole batch or a plan needn't reach the lowest possible peak.
 - If several flaws or reasons are true at once, they don't say which one you get. If a name repeats in a batch, the reason can depend on the order of your list.
 - They take Stet's standard library on trust, including its sort.
 
@@ -150,7 +151,6 @@ A job's present offset has to be one that it permits, or that move is refused.
 - That adding jobs only allocates for the cycle and the new jobs, and a refusal only for the jobs that were offered.
 - That a move allocates next to nothing, and that moving jobs or planning ten moves takes about as long as adding them.
 - That updating a thousand weekly jobs takes less than twice as long as adding them, and that a refused update allocates next to nothing.
-- That writing the permitted offsets in another way changes no plan.
 - That a program which says `must not panic` can add the package and make every call.
 
 The tests also compare the package with a model that plays every run out tick by tick. They draw busy jobs with periods of up to 6 ticks, and jobs with short runs and periods of up to 360.

@@ -1,8 +1,7 @@
 # Notes
 
 ## Open questions about the spec
-- What should an update do if the new description doesn't permit the job's present offset, as when a job at 45 goes from a period of 60 to one of 30? The ticket says that the job keeps its offset, but that would break rule 2, and any other offset would be a move that nobody asked for. So it's refused, and README.md shows how to make such a change.
-- The ticket only names one refusal for an update, the unknown name. Is it right that one is also refused for a cycle over the limit, or loads that don't fit in an Int? Rules 5 and 8 need that.
+None.
 
 ## Rules that must always hold
 1. A job moves or goes only when I ask for that job by name. Adding, updating and planning never move one.

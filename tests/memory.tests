@@ -1,6 +1,6 @@
 // What the calls ask of the heap. Unlike their time, it's the same on every run.
 import sim
-import stagger { Job, Refusal, Schedule, UpdateRefusal }
+import stagger { Job, Offsets, Refusal, Schedule, UpdateRefusal }
 import ./plain { DrawnJobs, horizon, named }
 
 test "a small batch doesn't pay for the jobs that are already placed" {
@@ -102,4 +102,12 @@ test "a refusal only pays for the jobs that were offered" (earlier: DrawnJobs, l
   batch = named(later, "later") + [refused]
   together = sim.bytes_allocated(() => { expect schedule.add_all(batch) fails Refusal { .. } })
   expect together <= bytes_per_job * batch.size
+}
+
+test "a job with one permitted offset needs just its cycle, however that's written" {
+  offsets: Offsets = each(:fixed(5), :between(5, 5), :one_of([5]), :one_of([5, 5]))
+  job = Job("a", 10_000_000, 600, 1, offsets)
+  var schedule = Schedule.new()
+  bytes = sim.bytes_allocated(() => { expect schedule.add(job) == 5 })
+  expect bytes <= 8 * job.period + bytes_per_job
 }

@@ -1,7 +1,7 @@
 // What the calls ask of the heap. Unlike their time, it's the same on every run.
 import sim
 import stagger { Job, Offsets, Refusal, Schedule, UpdateRefusal }
-import ./plain { DrawnJobs, horizon, named }
+import ./plain { DrawnJobs, horizon, named, permitted, rewritten }
 
 test "a small batch doesn't pay for the jobs that are already placed" {
   var schedule = Schedule.new()
@@ -110,4 +110,28 @@ test "a job with one permitted offset needs just its cycle, however that's writt
   var schedule = Schedule.new()
   bytes = sim.bytes_allocated(() => { expect schedule.add(job) == 5 })
   expect bytes <= 8 * job.period + bytes_per_job
+}
+
+test "only a job that has a choice pays for a search, however its offsets are written" (
+  drawn: DrawnJobs,
+  as_list: Bool,
+  in_batch: Bool,
+) {
+  var schedule = Schedule.new()
+  _ = schedule.add(Job("first", horizon, 1))
+  for written in named(drawn, "job") {
+    for job in [written, rewritten(written, as_list)] {
+      var grown = copy schedule
+      bytes = sim.bytes_allocated(() => {
+        if in_batch { _ = grown.add_all([job]) } else { _ = grown.add(job) }
+      })
+
+      has_choice = Set.of(permitted(job)).size > 1
+      for_search = if has_choice { bytes_per_tick_searched * job.period } else { 0 }
+
+      // The job is copied into the batch, and from there into the schedule.
+      for_list = if job.offsets is :one_of(listed) { 2 * 8 * listed.size } else { 0 }
+      expect bytes <= bytes_per_job + for_list + for_search
+    }
+  }
 }

@@ -1,7 +1,5 @@
-import stagger {
-  ChangeRefusal, Job, Move, Offsets, Placement, Refusal, Schedule, Share, UpdateRefusal,
-}
-import ./plain { DrawnJobs, Pick, highest, horizon, idle, named, permitted, with_runs }
+import stagger { ChangeRefusal, Job, Move, Placement, Refusal, Schedule, Share, UpdateRefusal }
+import ./plain { DrawnJobs, Pick, highest, horizon, idle, named, permitted, rewritten, with_runs }
 
 test "each job gets a permitted offset with the lowest peak, and no other moves" (
   drawn: DrawnJobs,
@@ -107,24 +105,6 @@ test "a batch is placed in order of demand, however it's listed, and moves no ea
   expect schedule.placements == one_by_one.placements
   for index, job in batch { expect one_by_one.offset_of(job.name) == offsets[index] }
   expect reversed.add_all(batch.reversed()) == offsets.reversed()
-}
-
-// The job with the same permitted offsets, as a list with repeats or else in a form that suits
-// them.
-fn rewritten(job: Job, as_list: Bool) -> Job {
-  listed = permitted(job)
-  count = Set.of(listed).size
-  offsets: Offsets = if as_list {
-    :one_of(listed.reversed() + listed)
-  } else if count == 1 {
-    :fixed(listed[0])
-  } else if count == job.period {
-    :between(1, 0)
-  } else {
-    :one_of(listed.sorted())
-  }
-
-  Job(job.name, job.period, job.duration, job.load, offsets)
 }
 
 test "writing the permitted offsets in another way changes no offset" (

@@ -69,6 +69,24 @@ pub fn permitted(job: Job) -> List<Int> {
   }
 }
 
+// The job with the same permitted offsets, as a list with repeats or else in a form that suits
+// them.
+pub fn rewritten(job: Job, as_list: Bool) -> Job {
+  listed = permitted(job)
+  count = Set.of(listed).size
+  offsets: Offsets = if as_list {
+    :one_of(listed.reversed() + listed)
+  } else if count == 1 {
+    :fixed(listed[0])
+  } else if count == job.period {
+    :between(1, 0)
+  } else {
+    :one_of(listed.sorted())
+  }
+
+  Job(job.name, job.period, job.duration, job.load, offsets)
+}
+
 // Returns these loads with the job's runs added. The job started long before tick 0.
 pub fn with_runs(take loads: List<Int>, job: Job, offset: Int) -> List<Int> {
   var sums = take loads, start = offset - job.duration * job.period

@@ -156,8 +156,8 @@ internal fn Profile.best_offset(self, job: Job) -> Int {
     if job.permits(other) { @is_no_worse(job, result, other) }
   }
 
-  if job.offsets is :fixed(offset) { return offset }
   first = job.earliest_offset()
+  if not job.has_choice() { return first }
 
   // Without a burst, the job makes the same load at every offset.
   width = job.burst_length()

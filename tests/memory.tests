@@ -112,6 +112,10 @@ test "a job with one permitted offset needs just its cycle, however that's writt
   expect bytes <= 8 * job.period + bytes_per_job
 }
 
+fn list_bytes(job: Job) -> Int {
+  if job.offsets is :one_of(listed) { 8 * listed.size } else { 0 }
+}
+
 test "only a job that has a choice pays for a search, however its offsets are written" (
   drawn: DrawnJobs,
   as_list: Bool,
@@ -130,8 +134,22 @@ test "only a job that has a choice pays for a search, however its offsets are wr
       for_search = if has_choice { bytes_per_tick_searched * job.period } else { 0 }
 
       // The job is copied into the batch, and from there into the schedule.
-      for_list = if job.offsets is :one_of(listed) { 2 * 8 * listed.size } else { 0 }
-      expect bytes <= bytes_per_job + for_list + for_search
+      expect bytes <= bytes_per_job + 2 * list_bytes(job) + for_search
+    }
+  }
+}
+
+test "checking two jobs for a collision pays for just the shorter list, whichever comes first" (
+  drawn: DrawnJobs,
+) {
+  jobs = named(drawn, "job").flat_map(job => [job, rewritten(job, as_list: true)])
+  for first in jobs {
+    for second in jobs {
+      pair = [first, second]
+      bytes = sim.bytes_allocated(() => { _ = stagger.unavoidable_collisions(pair) })
+
+      // The list is mapped and then sorted.
+      expect bytes <= 500 + 3 * min(list_bytes(first), list_bytes(second))
     }
   }
 }

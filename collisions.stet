@@ -31,19 +31,26 @@ spec fn meet_at(a: Job, a_offset: Int, b: Job, b_offset: Int, tick: Tick) -> Boo
 
 // A job's permitted offsets are those from each of `firsts` to `spread` ticks after it, modulo its
 // period.
-data Choices { firsts: List<Int>, spread: Int }
+data Choices { firsts: [Int], spread: Int }
 
-fn choices_of(job: Job) -> Choices {
+// The result borrows the job's list. A job that has none borrows `lone`, its `first_written`.
+fn choices_of(job: Job, lone: [Int]) -> Choices {
+  proved require lone == [first_written(job)]
   claim describes(result, job)
 
   match job.offsets {
-    :anywhere => Choices { firsts: [0], spread: job.period - 1 }
-    :between(first, last) => Choices {
-      firsts: [first],
-      spread: (last - first).floor_mod(job.period),
-    }
+    :anywhere => Choices { firsts: lone, spread: job.period - 1 }
+    :between(first, last) => Choices { firsts: lone, spread: (last - first).floor_mod(job.period) }
     :one_of(listed) => Choices { firsts: listed, spread: 0 }
-    :fixed(offset) => Choices { firsts: [offset], spread: 0 }
+    :fixed(_) => Choices { firsts: lone, spread: 0 }
+  }
+}
+
+fn first_written(job: Job) -> Int {
+  match job.offsets {
+    :anywhere => 0
+    :between(first, _) | :fixed(first) => first
+    :one_of(listed) => listed[0]
   }
 }
 
@@ -52,21 +59,48 @@ internal fn shared_factor(a: Job, b: Job) -> Int { a.period.gcd(b.period) }
 internal fn can_stay_apart(a: Job, b: Job) -> Bool {
   claim result == are_separable(a, b)
 
-  // The sums here are i128s, since they may not fit in an Int.
-  ring = shared_factor(a, b)
-  slack = i128(ring) - a.duration - b.duration
-  if slack < 0 {
+  if i128(a.duration) + b.duration > shared_factor(a, b) {
     proof long_runs_meet(a, b)
     return false
   }
 
-  // b has to start at most `slack` ticks after a ends. Measuring from a's earliest end to b's
-  // latest start, each job's spread allows that much more.
-  of_a = choices_of(a)
-  of_b = choices_of(b)
-  widest_gap = slack + of_a.spread + of_b.spread
-  starts = of_b.firsts.map(first => Int((i128(first) + of_b.spread) % ring)).sorted()
+  a_lone = [first_written(a)]
+  b_lone = [first_written(b)]
+  of_a = choices_of(a, a_lone)
+  of_b = choices_of(b, b_lone)
   proof separable_jobs_fit(a, of_a, b, of_b)
+  proof separable_jobs_fit(b, of_b, a, of_a)
+  if of_a.firsts.size >= of_b.firsts.size {
+    fits_with_shorter(a, of_a, b, of_b)
+  } else {
+    fits_with_shorter(b, of_b, a, of_a)
+  }
+}
+
+// Only b's list is sorted, so it should be the shorter. Most pairs are settled by b's first offset,
+// and need no sort at all.
+fn fits_with_shorter(a: Job, of_a: Choices, b: Job, of_b: Choices) -> Bool {
+  proved require is_in_period(of_a, a), is_in_period(of_b, b)
+  claim result == choices_fit(a, of_a, b, of_b)
+
+  b_first = Choices { firsts: of_b.firsts[..1], spread: of_b.spread }
+  has_fit(a, of_a, b, b_first) or (of_b.firsts.size > 1 and has_fit(a, of_a, b, of_b))
+}
+
+fn has_fit(a: Job, of_a: Choices, b: Job, of_b: Choices) -> Bool {
+  proved require is_in_period(of_a, a), is_in_period(of_b, b)
+  claim result == choices_fit(a, of_a, b, of_b)
+
+  // b has to start at most `slack` ticks after a ends. Measuring from a's earliest end to b's
+  // latest start, each job's spread allows that much more. These sums may not fit in an Int.
+  ring = shared_factor(a, b)
+  slack = i128(ring) - a.duration - b.duration
+  widest_gap = slack + of_a.spread + of_b.spread
+  starts = of_b.firsts.map(first => on_ring(first, of_b.spread, ring)).sorted()
+  prove every first in of_b.firsts { starts.has(on_ring(first, of_b.spread, ring)) }
+  prove every start in starts {
+    any first in of_b.firsts { start == on_ring(first, of_b.spread, ring) }
+  }
 
   for done, first in of_a.firsts {
     invariant every tried in of_a.firsts[..done] {
@@ -75,10 +109,10 @@ internal fn can_stay_apart(a: Job, b: Job) -> Bool {
       }
     }
 
-    end = Int((i128(first) + a.duration) % ring)
+    end = on_ring(first, a.duration, ring)
     prove every b_first in of_b.firsts {
       ranges_fit(a, first, of_a.spread, b, b_first, of_b.spread)
-        == (phase_of((b_first + of_b.spread) % ring - end, ring) <= widest_gap)
+        == (phase_of(on_ring(b_first, of_b.spread, ring) - end, ring) <= widest_gap)
     } by {
       gap_of_phases(first + a.duration, b_first + of_b.spread, ring)
     }
@@ -87,6 +121,14 @@ internal fn can_stay_apart(a: Job, b: Job) -> Bool {
   }
 
   false
+}
+
+// The sum fits in a u64, which is much quicker to divide than an i128.
+fn on_ring(tick: Int, later: Int, ring: Int) -> Int {
+  require tick >= 0, later >= 0, ring >= 1
+  claim result == (tick + later) % ring and 0 <= result < ring
+
+  Int((u64(tick) + u64(later)) % u64(ring))
 }
 
 // The distance round the ring from a tick to the next of these starts, which are in order.

@@ -69,14 +69,17 @@ proof fn other_jobs_meet(a: Job, a_offset: Int, b: Job, b_offset: Int) {
   prove meet_at(a, a_offset, b, b_offset, tick)
 }
 
-spec fn describes(choices: Choices, job: Job) -> Bool {
+spec fn is_in_period(choices: Choices, job: Job) -> Bool {
   0 <= choices.spread < job.period
     and choices.firsts.size > 0
-    and (every first in choices.firsts { 0 <= first < job.period })
-    and every offset in 0..job.period {
-      job.permits(offset)
-        == any first in choices.firsts { phase_of(offset - first, job.period) <= choices.spread }
-    }
+    and every first in choices.firsts { 0 <= first < job.period }
+}
+
+spec fn describes(choices: Choices, job: Job) -> Bool {
+  is_in_period(choices, job) and every offset in 0..job.period {
+    job.permits(offset)
+      == any first in choices.firsts { phase_of(offset - first, job.period) <= choices.spread }
+  }
 }
 
 // The test that the code makes of one range of a's offsets and one of b's.

@@ -1,3 +1,8 @@
 import ./collisions
+import ./rare
 
-fn main() { collisions.long_lists_in_either_order() }
+fn main() {
+  rare.plan_with_six_moves()
+  rare.plan_with_no_moves()
+  collisions.long_lists_in_either_order()
+}

@@ -2,6 +2,7 @@ import ./collisions
 import ./rare
 
 fn main() {
+  rare.plans_for_drawn_fleets()
   rare.plan_with_six_moves()
   rare.plan_with_no_moves()
   collisions.long_lists_in_either_order()

@@ -1,4 +1,5 @@
 // Fleets of frequent jobs, with a rare one that makes the cycle thousands of times as long.
+import random
 import stagger { Job, Move, Offsets, Schedule }
 import ./timing { check, in_time, time_of }
 
@@ -43,4 +44,32 @@ pub fn plan_with_no_moves() {
 
   plan = in_time(search_time() * 30, "an empty plan", () => schedule.plan_moves(10))
   check(plan.is_empty(), "no job moves")
+}
+
+// A thousand jobs of a few kinds, or of so many that every factor of an hour is some job's period.
+fn frequent_jobs(edit rng: random.Rng, kind_count: Int) -> List<Job> {
+  periods = List.filled_by(3_600, index => index + 1).filter(period => 3_600 % period == 0)
+  kinds = List.filled_by(kind_count, _ => {
+    period = periods[rng.below(periods.size)]
+    offsets: Offsets = if rng.below(2) == 0 { :anywhere } else { :between(0, period / 4) }
+    Job("kind", period, 1 + rng.below(period), 1 + rng.below(10), offsets)
+  })
+
+  List.filled_by(1_000, index => {
+    kind = kinds[index % kind_count]
+    Job("job {index}", kind.period, kind.duration, kind.load, kind.offsets)
+  })
+}
+
+// However many jobs could move, and however many periods they have, a step goes over the long cycle
+// just a few times.
+pub fn plans_for_drawn_fleets() {
+  var rng = random.new(1)
+  limit = search_time() * 10
+  for kind_count in [2, 3, 5, 10, 30, 1_000] {
+    var schedule = Schedule.new()
+    _ = schedule.add_all(frequent_jobs(edit rng, kind_count))
+    _ = schedule.add(audit(if rng.below(2) == 0 { :anywhere } else { :fixed(0) }))
+    _ = in_time(limit, "three steps for {kind_count} kinds of job", () => schedule.plan_moves(3))
+  }
 }

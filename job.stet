@@ -246,7 +246,7 @@ internal fn Job.load_at(self, offset: Int, tick: Int) -> Load {
 }
 
 // Whether the job permits more than one offset. It may go through the whole of a list.
-internal fn Job.has_choice(self) -> Bool {
+fn Job.has_choice(self) -> Bool {
   claim result == not @has_one_place()
 
   // Where there's a choice, these are two offsets that show it.
@@ -263,6 +263,13 @@ internal fn Job.has_choice(self) -> Bool {
     :one_of(listed) => listed.any(offset => offset != listed[0])
     :fixed(_) => false
   }
+}
+
+// Without a choice or a burst, a job makes the same load at every offset that it permits.
+internal fn Job.needs_search(self) -> Bool {
+  claim result == (@duration % @period != 0 and not @has_one_place())
+
+  @burst_length() > 0 and @has_choice()
 }
 
 // The definition that the claims use. It goes by what's permitted, and not by how that's written.

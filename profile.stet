@@ -152,34 +152,43 @@ internal spec fn Profile.includes(self, job: Job, offset: Int) -> Bool {
 internal fn Profile.best_offset(self, job: Job) -> Int {
   require @cycle() % job.period == 0
   claim ranking.is_best(@loads, job, result)
-  claim every other: Int {
-    if job.permits(other) { @is_no_worse(job, result, other) }
+
+  if not job.needs_search() {
+    proof earliest_is_best(@loads, job)
+    return job.earliest_offset()
   }
 
-  first = job.earliest_offset()
-  if not job.has_choice() { return first }
+  search(job, @highs_by_phase(job.period), @totals_by_phase(job.period), proof_only(@loads))
+}
 
-  // Without a burst, the job makes the same load at every offset.
-  width = job.burst_length()
-  if width == 0 {
-    proof steady_job_ties(@loads, job, first)
-    return first
-  }
+// Finds the best offset from the highest load and the total load of each phase of the job's period.
+internal fn search(
+  job: Job,
+  take phase_highs: List<Int>,
+  phase_totals: [i128],
+  loads: ProofOnly<List<Int>>,
+) -> Int {
+  require job.burst_length() > 0
+  proved require every load in loads { load >= 0 }
+  proved require are_highs_by_phase(loads, job.period, phase_highs)
+  proved require are_totals_by_phase(loads, job.period, phase_totals)
+  proved require (every total in phase_totals { total >= 0 })
+    and phase_totals.sum() <= i128.max_value()
+  claim ranking.is_best(loads, job, result)
 
-  by_phase = @highs_by_phase(job.period)
-  spec phase_highs = by_phase
-  highs = windows.highs(by_phase, width)
-  phase_totals = @totals_by_phase(job.period)
-  totals = windows.totals(phase_totals, width)
+  spec by_phase = phase_highs
+  highs = windows.highs(phase_highs, job.burst_length())
+  totals = windows.totals(phase_totals, job.burst_length())
   prove every offset in 0..job.period {
-    highs[offset] == ranking.highest_met(@loads, job, offset)
-      and totals[offset] == ranking.total_met(@loads, job, offset)
+    highs[offset] == ranking.highest_met(loads, job, offset)
+      and totals[offset] == ranking.total_met(loads, job, offset)
   } by {
-    window_has_highest_met(self, job, phase_highs, offset, highs[offset])
-    window_has_total_met(@loads, job, phase_totals, offset)
+    window_has_highest_met(loads, job, by_phase, offset, highs[offset])
+    window_has_total_met(loads, job, phase_totals, offset)
   }
 
   is_permitted = job.permitted_table()
+  first = job.earliest_offset()
   var best = first
   for offset in first + 1..job.period {
     invariant 0 <= best < offset and is_permitted[best]
@@ -192,16 +201,6 @@ internal fn Profile.best_offset(self, job: Job) -> Int {
     if is_permitted[offset] and (highs[offset], totals[offset]) < (highs[best], totals[best]) {
       best = offset
     }
-  }
-
-  prove every other: Int {
-    if job.permits(other) { @is_no_worse(job, best, other) }
-  } by {
-    window_has_burst_high(self, job, phase_highs, best, highs[best])
-
-    // The other offset's bursts really meet their high, which is at least as great.
-    window_has_burst_high(self, job, phase_highs, other, highs[other])
-    lower_burst_is_no_worse(self, job, best, other, highs[other])
   }
 
   best
@@ -226,9 +225,8 @@ internal fn Profile.highs_by_phase(self, period: Int) -> List<Int> {
 
 fn Profile.totals_by_phase(self, period: Int) -> List<i128> {
   require 1 <= period <= @cycle()
-  claim result.size == period
+  claim are_totals_by_phase(@loads, period, result)
   claim (every total in result { total >= 0 }) and result.sum() <= i128.max_value()
-  claim every phase, total in result { total == phase_total(@loads, period, phase, @loads.size) }
 
   var totals = List.filled(period, i128(0)), phase = 0
   for tick, load in @loads {
@@ -248,15 +246,4 @@ internal fn next_phase(phase: Int, period: Int) -> Int {
   require phase < period
 
   if phase + 1 == period { 0 } else { phase + 1 }
-}
-
-// Whether the job keeps to every limit at `offset` that it would keep to at `other`.
-internal spec fn Profile.is_no_worse(self, job: Job, offset: Int, other: Int) -> Bool {
-  every limit: Int {
-    if @has_room(job, other, limit) { @has_room(job, offset, limit) }
-  }
-}
-
-internal spec fn Profile.has_room(self, job: Job, offset: Int, limit: Int) -> Bool {
-  every tick: Int { @load_at(tick) + job.exact_load(offset, tick) <= limit }
 }

@@ -7,7 +7,7 @@ pub module
 must not panic
 must terminate
 
-part planning, proofs/batches, proofs/changes, proofs/plans
+part planning, proofs/adding, proofs/batches, proofs/changes, proofs/plans
 
 import ./collisions
 import ./job as jobs
@@ -207,13 +207,8 @@ pub fn Schedule.add(edit self, take job: Job) -> Int fails Refusal {
   prove repeat_after(@placements, cycle) and cycle % job.period == 0
   @profile.stretch_to(cycle)
   offset = @profile.best_offset(job)
-  prove every other: Int {
-    every limit: Int {
-      fits(@placements, job, other, limit) == @profile.has_room(job, other, limit)
-    }
-  }
-
   prove @profile.loads == loads_of(@placements, cycle)
+  proof best_gives_lowest_peak(@placements, cycle, job, offset)
   spec grown = @placements + [Placement { job, offset }]
   prove is_cycle_of(grown, cycle)
   prove grown[..grown.size - 1] == @placements

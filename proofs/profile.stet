@@ -1,5 +1,4 @@
-// Why the windows over the phases measure the load that a job meets, and why the offset whose
-// window has the lowest high also gives the lowest peak.
+// Why the windows over the phases measure the load that a job meets.
 
 part of profile
 
@@ -14,14 +13,9 @@ internal spec fn are_highs_by_phase(loads: [Int], period: Int, highs: [Int]) -> 
     and every phase in 0..period { occurs_in_phase(loads, period, phase, highs[phase]) }
 }
 
-spec fn Profile.bursts_stay_under(self, job: Job, offset: Int, high: Int) -> Bool {
-  every tick: Int {
-    if job.is_bursting(offset, tick) { @load_at(tick) <= high }
-  }
-}
-
-spec fn Profile.bursts_reach(self, job: Job, offset: Int, high: Int) -> Bool {
-  any tick in 0..@loads.size { job.is_bursting(offset, tick) and @loads[tick] == high }
+internal spec fn are_totals_by_phase(loads: [Int], period: Int, totals: [i128]) -> Bool {
+  totals.size == period >= 1
+    and every phase, total in totals { total == phase_total(loads, period, phase, loads.size) }
 }
 
 internal proof fn burst_is_window(job: Job, offset: Int, tick: Int) {
@@ -30,65 +24,29 @@ internal proof fn burst_is_window(job: Job, offset: Int, tick: Int) {
     == windows.covers(offset, job.duration % job.period, job.period, phase_of(tick, job.period))
 }
 
-// A window over the phases' highs holds the highest load that the job's bursts meet.
-proof fn window_has_burst_high(profile: Profile, job: Job, highs: [Int], offset: Int, high: Int) {
-  require profile.loads.size % job.period == 0, 0 <= offset < job.period
-  require are_highs_by_phase(profile.loads, job.period, highs)
-  require windows.is_high(highs, offset, job.duration % job.period, high)
-  claim profile.bursts_stay_under(job, offset, high) and profile.bursts_reach(job, offset, high)
-
-  prove every tick: Int {
-    if job.is_bursting(offset, tick) { profile.load_at(tick) <= high }
-  } by {
-    modular.whole_cycles_keep_phase(tick, 0, profile.loads.size, job.period)
-  }
-
-  prove every tick in 0..profile.loads.size {
-    job.is_bursting(offset, tick)
-      == windows.covers(offset, job.duration % job.period, job.period, phase_of(tick, job.period))
-  } by {
-    burst_is_window(job, offset, tick)
-  }
-}
-
-proof fn lower_burst_is_no_worse(profile: Profile, job: Job, offset: Int, other: Int, high: Int) {
-  require job.duration % job.period == 0
-    or (profile.bursts_stay_under(job, offset, high) and profile.bursts_reach(job, other, high))
-  claim profile.is_no_worse(job, offset, other)
-
-  spec steady = job.load * (job.duration / job.period)
-  prove every limit: Int {
-    if profile.has_room(job, other, limit) { profile.has_room(job, offset, limit) }
-  } by {
-    prove every tick in 0..profile.loads.size {
-      if job.is_bursting(other, tick) { profile.loads[tick] + steady + job.load <= limit }
-    } by {
-      load_is_steady_plus_burst(job, other, tick)
-    }
-  }
-}
-
-proof fn meets_in_burst(job: Job, offset: Int, tick: Int) {
+internal proof fn meets_in_burst(job: Job, offset: Int, tick: Int) {
   claim ranking.meets(job, offset, tick)
     == (job.duration % job.period == 0 or job.is_bursting(offset, tick))
 }
 
-proof fn window_has_highest_met(profile: Profile, job: Job, highs: [Int], offset: Int, high: Int) {
-  require profile.loads.size % job.period == 0, 0 <= offset < job.period
-  require are_highs_by_phase(profile.loads, job.period, highs), job.duration % job.period != 0
+// A window over the phases' highs holds the highest load that the job's bursts meet.
+proof fn window_has_highest_met(loads: [Int], job: Job, highs: [Int], offset: Int, high: Int) {
+  require 0 <= offset < job.period, job.duration % job.period != 0
+  require are_highs_by_phase(loads, job.period, highs), every load in loads { load >= 0 }
   require windows.is_high(highs, offset, job.duration % job.period, high)
-  claim high == ranking.highest_met(profile.loads, job, offset)
+  claim high == ranking.highest_met(loads, job, offset)
 
-  window_has_burst_high(profile, job, highs, offset, high)
-  prove every tick in 0..profile.loads.size {
-    ranking.meets(job, offset, tick) == job.is_bursting(offset, tick)
+  prove every tick in 0..loads.size {
+    ranking.meets(job, offset, tick)
+      == windows.covers(offset, job.duration % job.period, job.period, phase_of(tick, job.period))
   } by {
     meets_in_burst(job, offset, tick)
+    burst_is_window(job, offset, tick)
   }
 }
 
 // The total load at those of the first `count` ticks that have this phase.
-spec fn phase_total(loads: [Int], period: Int, phase: Int, count: Int) -> Int {
+internal spec fn phase_total(loads: [Int], period: Int, phase: Int, count: Int) -> Int {
   require period >= 1, 0 <= count <= loads.size
 
   range_list(0, count).sum(tick => if phase_of(tick, period) == phase { loads[tick] } else { 0 })
@@ -96,11 +54,8 @@ spec fn phase_total(loads: [Int], period: Int, phase: Int, count: Int) -> Int {
 
 // Adding up phase by phase gives the same total as adding up tick by tick.
 proof fn window_has_total_met(loads: [Int], job: Job, totals: [i128], offset: Int) {
-  require 0 <= offset < job.period, job.duration % job.period != 0, totals.size == job.period
-  require every phase, total in totals {
-    total == phase_total(loads, job.period, phase, loads.size)
-  }
-
+  require 0 <= offset < job.period, job.duration % job.period != 0
+  require are_totals_by_phase(loads, job.period, totals)
   claim windows.total_of(totals, offset, job.duration % job.period)
     == ranking.total_met(loads, job, offset)
 
@@ -158,4 +113,11 @@ proof fn steady_job_ties(loads: [Int], job: Job, offset: Int) {
       meets_in_burst(job, offset, tick)
     }
   }
+}
+
+internal proof fn earliest_is_best(loads: [Int], job: Job) {
+  require not job.needs_search()
+  claim ranking.is_best(loads, job, job.earliest_offset())
+
+  if job.duration % job.period == 0 { steady_job_ties(loads, job, job.earliest_offset()) }
 }

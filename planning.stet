@@ -136,38 +136,40 @@ fn Schedule.next_move(self) -> Move? {
 
   proof profile_has_loads(self)
   spec cycle = @cycle()
-  var best: Move? = none, best_score = @profile.score(), screen = Screen(@profile, 1)
+  var best: Move? = none, fold = Fold(@profile, 1), best_score = fold.score()
   order = trying_order(@placements)
   for done, at in order {
     // The lead is a real move, if there's one yet, and no job that was tried beats it.
-    invariant is_lead(@placements, cycle, best, best_score)
+    invariant fold.loads == @profile.loads and is_lead(@placements, cycle, best, best_score)
     invariant every tried in order[..done] {
       stays_behind(@placements, cycle, tried, best, best_score)
     }
 
     Placement { job, offset: from } = @placements[at]
     proof profile_includes_job(self, at)
-    if job.load == 0 {
-      proof weightless_job_stays_behind(self, at, best, best_score)
+    if job.load == 0 or not job.needs_search() {
+      proof inert_job_stays_behind(self, at, best, best_score)
       continue
     }
 
     // This is the worst score with which the job would take the lead.
     wins_tie = best is some(move) and job.name < move.name
     goal = Score { peak: best_score.peak, ticks: best_score.ticks - Int(not wins_tie) }
-    if screen.period() != job.period { screen = Screen(@profile, job.period) }
-    if not screen.could_reach(job, from, goal) {
-      proof screened_job_stays_behind(self, at, best, best_score, screen, goal)
+    if fold.period() != job.period { fold = Fold(@profile, job.period) }
+    if not screen.could_reach(fold, job, from, goal) {
+      proof screened_job_stays_behind(self, at, best, best_score, fold, goal)
       continue
     }
 
-    var profile = copy @profile
-    profile.remove(job, from)
-    proof has_loads_without(self, at, profile)
-    to = profile.best_offset(job)
-    profile.add(job, to)
-    proof has_loads_after(self, at, to, profile)
-    score = profile.score()
+    // The move is tried and then undone, since the next job may use the same fold.
+    fold.remove(job, from)
+    proof has_loads_without(self, at, fold.loads)
+    to = fold.best_offset(job)
+    fold.add(job, to)
+    proof has_loads_after(self, at, to, fold.loads)
+    score = fold.score()
+    fold.remove(job, to)
+    fold.add(job, from)
     if score <= goal {
       spec earlier_best = best
       spec earlier_score = best_score
@@ -188,7 +190,7 @@ fn Schedule.next_move(self) -> Move? {
 }
 
 // Returns the jobs' positions, in an order that only matters for speed. Jobs with the same period
-// come together, to share a screen. Among those it's scrambled, since each job that takes the lead
+// come together, to share a fold. Among those it's scrambled, since each job that takes the lead
 // costs a search, and in a fleet that was added from the lightest up, every job would.
 fn trying_order(placements: [Placement]) -> List<Int> {
   claim every at in result { 0 <= at < placements.size }

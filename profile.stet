@@ -223,7 +223,7 @@ internal fn Profile.highs_by_phase(self, period: Int) -> List<Int> {
   highs
 }
 
-fn Profile.totals_by_phase(self, period: Int) -> List<i128> {
+internal fn Profile.totals_by_phase(self, period: Int) -> List<i128> {
   require 1 <= period <= @cycle()
   claim are_totals_by_phase(@loads, period, result)
   claim (every total in result { total >= 0 }) and result.sum() <= i128.max_value()

@@ -3,52 +3,20 @@
 
 part proofs/screen
 
-import ./job { Job, Load, load_is_steady_plus_burst }
+import ./fold as folds { Fold, longest_cycle, phases_add_up, ticks_with }
+import ./job { Job, load_is_steady_plus_burst }
 import ./modular { phase_of }
-import ./profile {
-  Profile, Score, are_highs_by_phase, burst_is_window, next_phase, occurs_in_phase,
-}
+import ./profile { Score, burst_is_window, next_phase }
 import ./ranking
 import ./windows
 
-// This covers every `max_cycle`, and lets a count of ticks be a u32.
-const longest_cycle = 1 << 30
-
-// For each phase of a period, its highest load and how many of its ticks have that load. The jobs
-// with that period share it, so each pays for its period and not for the whole cycle.
-internal type Screen { highs: List<Load>, ticks: List<u32> }
-  where ticks.size == highs.size <= longest_cycle
-
-internal fn Screen.new(profile: Profile, period: Int) -> Screen {
-  require 1 <= period <= profile.cycle() <= longest_cycle
-  claim result.period() == period and result.describes(profile.loads)
-
-  highs = profile.highs_by_phase(period).map(high => Load(high))
-  var ticks = List.filled(period, u32(0)), phase = 0
-  for tick, load in profile.loads {
-    invariant ticks.size == period and phase == phase_of(tick, period)
-
-    // Each phase has counted those of its ticks so far that have its highest load.
-    invariant every at in 0..period {
-      ticks[at] == ticks_with(profile.loads, period, at, highs[at], tick) <= tick
-    }
-
-    ticks[phase] += u32(load == highs[phase])
-    phase = next_phase(phase, period)
-  }
-
-  Screen { highs, ticks }
-}
-
-internal fn Screen.period(self) -> Int { @highs.size }
-
 // Whether moving the job from this offset to some permitted one would leave a score as good as the
 // goal. The goal's ticks are a budget, which each phase spends if it ends up at the goal's peak.
-internal simd fn Screen.could_reach(self, job: Job, from: Int, goal: Score) -> Bool {
-  require job.period == @period(), 0 <= from < job.period
+internal simd fn could_reach(fold: Fold, job: Job, from: Int, goal: Score) -> Bool {
+  require job.period == fold.period(), 0 <= from < job.period
   require goal.peak >= 0, 0 <= goal.ticks <= longest_cycle
   claim result or every offset in 0..job.period {
-    if job.permits(offset) { @spending(job, from, offset, goal) > goal.ticks }
+    if job.permits(offset) { spending(fold, job, from, offset, goal) > goal.ticks }
   }
 
   // This finds what the other jobs spend, and what a burst would spend at each phase. It has no
@@ -58,23 +26,23 @@ internal simd fn Screen.could_reach(self, job: Job, from: Int, goal: Score) -> B
   too_many = u32(goal.ticks + 1)
   var spent = 0, costs = List<u32>()
   costs.reserve(period)
-  for phase, high in @highs {
-    invariant spent == range_list(0, phase).sum(at => @others_cost(job, from, at, goal))
+  for phase, high in fold.highs {
+    invariant spent == range_list(0, phase).sum(at => others_cost(fold, job, from, at, goal))
     invariant costs.size == phase
 
     is_own = ((from <= phase) & (phase < from + width)) | (phase < from + width - period)
     freed = if is_own { job.load } else { 0 }
-    spent += cost(high - goal.peak, freed, @ticks[phase], too_many)
-    costs.push(cost(high - goal.peak, freed - job.load, @ticks[phase], too_many))
+    spent += cost(high - goal.peak, freed, fold.ticks[phase], too_many)
+    costs.push(cost(high - goal.peak, freed - job.load, fold.ticks[phase], too_many))
   }
 
   spec by_others = spent
   spec ring = costs.map(one => i128(one))
   prove every offset in 0..period {
-    @spending(job, from, offset, goal) == by_others + windows.total_of(ring, offset, width)
+    spending(fold, job, from, offset, goal) == by_others + windows.total_of(ring, offset, width)
       and windows.total_of(ring, offset, width) >= 0
   } by {
-    spending_is_window(self, job, from, offset, goal, ring)
+    spending_is_window(fold, job, from, offset, goal, ring)
   }
 
   if spent > goal.ticks { return false }

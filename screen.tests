@@ -1,3 +1,5 @@
+import ./profile { Profile }
+
 type Small = Int where 0 <= it <= 11
 type Weight = Int where 1 <= it <= 3
 data Drawn { period: Small, duration: Small, load: Weight, first: Small, last: Small }
@@ -28,11 +30,11 @@ test "a job passes just when one of its offsets reaches the goal" (mine: Drawn, 
 
   permitted = List.filled_by(moving.period, offset => offset).filter(one => moving.permits(one))
   scores = permitted.map(offset => profiles[offset].score())
-  screen = Screen(profiles[from], moving.period)
+  fold = Fold(profiles[from], moving.period)
   for peak in 0..=profiles[from].score().peak + 1 {
     for ticks in 0..=12 {
       goal = Score { peak, ticks }
-      expect screen.could_reach(moving, from, goal) == scores.any(score => score <= goal)
+      expect could_reach(fold, moving, from, goal) == scores.any(score => score <= goal)
     }
   }
 }

@@ -10,11 +10,12 @@ must terminate
 part planning, proofs/adding, proofs/batches, proofs/changes, proofs/plans
 
 import ./collisions
+import ./fold as folds { Fold }
 import ./job as jobs
 import ./modular
 import ./profile { Profile, Score }
 import ./ranking
-import ./screen as screening { Screen }
+import ./screen
 
 pub type Job = jobs.Job
 pub type Ticks = jobs.Ticks

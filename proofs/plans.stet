@@ -6,15 +6,17 @@ proof fn profile_has_loads(schedule: Schedule) {
   claim schedule.profile.loads == loads_of(schedule.placements, schedule.cycle())
 }
 
-proof fn has_loads_without(schedule: Schedule, at: Int, profile: Profile) {
-  require 0 <= at < schedule.placements.size, profile.cycle() == schedule.cycle()
-  require every tick: Int {
-    profile.load_at(tick)
-      == schedule.profile.load_at(tick)
+proof fn has_loads_without(schedule: Schedule, at: Int, loads: [Int]) {
+  require 0 <= at < schedule.placements.size, loads.size == schedule.cycle()
+  require every tick, load in loads {
+    load
+      == schedule.profile.loads[tick]
         - schedule.placements[at].job.exact_load(schedule.placements[at].offset, tick)
   }
 
-  claim profile.loads == loads_of(schedule.placements.without(at), schedule.cycle())
+  claim loads == loads_of(schedule.placements.without(at), schedule.cycle())
+
+  profile_has_loads(schedule)
 }
 
 proof fn move_changes_one_job(schedule: Schedule, at: Int, to: Int) {
@@ -22,7 +24,7 @@ proof fn move_changes_one_job(schedule: Schedule, at: Int, to: Int) {
 
   spec placements = schedule.placements
   spec job = placements[at].job
-  claim screening.is_moved(
+  claim screen.is_moved(
     schedule.profile.loads,
     job,
     placements[at].offset,
@@ -35,17 +37,17 @@ proof fn move_changes_one_job(schedule: Schedule, at: Int, to: Int) {
   prove moved == placements.with_item_at(at, Placement { job, offset: to })
 }
 
-proof fn has_loads_after(schedule: Schedule, at: Int, to: Int, profile: Profile) {
-  require 0 <= at < schedule.placements.size, profile.cycle() == schedule.cycle()
-  require schedule.placements[at].job.permits(to)
-  require every tick: Int {
-    profile.load_at(tick)
-      == schedule.profile.load_at(tick)
-        - schedule.placements[at].job.exact_load(schedule.placements[at].offset, tick)
-        + schedule.placements[at].job.exact_load(to, tick)
-  }
+proof fn has_loads_after(schedule: Schedule, at: Int, to: Int, loads: [Int]) {
+  require 0 <= at < schedule.placements.size, schedule.placements[at].job.permits(to)
+  require screen.is_moved(
+    schedule.profile.loads,
+    schedule.placements[at].job,
+    schedule.placements[at].offset,
+    to,
+    loads,
+  )
 
-  claim profile.loads == loads_of(
+  claim loads == loads_of(
     with_move(schedule.placements, schedule.placements[at].job.name, to),
     schedule.cycle(),
   )
@@ -91,8 +93,10 @@ spec fn takes_lead(own: (Int, Int), name: Str, best: Move?, score: Score) -> Boo
     or (own == (score.peak, score.ticks) and best is some(move) and name < move.name)
 }
 
-proof fn weightless_job_stays_behind(schedule: Schedule, at: Int, best: Move?, score: Score) {
-  require 0 <= at < schedule.placements.size, schedule.placements[at].job.load == 0
+// No move of such a job changes the loads.
+proof fn inert_job_stays_behind(schedule: Schedule, at: Int, best: Move?, score: Score) {
+  require 0 <= at < schedule.placements.size
+  require schedule.placements[at].job.load == 0 or not schedule.placements[at].job.needs_search()
   require is_lead(schedule.placements, schedule.cycle(), best, score)
   claim stays_behind(schedule.placements, schedule.cycle(), at, best, score)
 
@@ -113,20 +117,24 @@ proof fn screened_job_stays_behind(
   at: Int,
   best: Move?,
   score: Score,
-  screen: Screen,
+  fold: Fold,
   goal: Score,
 ) {
   require 0 <= at < schedule.placements.size, schedule.placements[at].job.load > 0
-  require screen.describes(schedule.profile.loads),
-    screen.period() == schedule.placements[at].job.period
+  require fold.loads == schedule.profile.loads, fold.period() == schedule.placements[at].job.period
   require goal.peak == score.peak, goal.ticks >= 0
   require goal.ticks
     == score.ticks
       - if best is some(move) and schedule.placements[at].job.name < move.name { 0 } else { 1 }
   require every offset in 0..schedule.placements[at].job.period {
     if schedule.placements[at].job.permits(offset) {
-      screen.spending(schedule.placements[at].job, schedule.placements[at].offset, offset, goal)
-        > goal.ticks
+      screen.spending(
+        fold,
+        schedule.placements[at].job,
+        schedule.placements[at].offset,
+        offset,
+        goal,
+      ) > goal.ticks
     }
   }
 
@@ -139,8 +147,8 @@ proof fn screened_job_stays_behind(
     }
   } by {
     move_changes_one_job(schedule, at, offset)
-    screening.good_move_keeps_to_budget(
-      screen,
+    screen.good_move_keeps_to_budget(
+      fold,
       schedule.profile.loads,
       job,
       schedule.placements[at].offset,

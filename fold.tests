@@ -1,0 +1,46 @@
+type Small = Int where 0 <= it <= 11
+type Weight = Int where 0 <= it <= 3
+data Drawn { period: Small, duration: Small, load: Weight, offset: Small }
+type Fleet = List<Drawn> where it.size <= 4
+
+const periods = [1, 2, 3, 4, 6, 12]
+
+fn Drawn.placed(self) -> (Job, Int) {
+  period = periods[@period / 2]
+  (Job("job", period, @duration + 1, @load), @offset % period)
+}
+
+fn profile_of(fleet: [Drawn]) -> Profile {
+  var whole = Profile.new()
+  whole.stretch_to(12)
+  for drawn in fleet {
+    (job, offset) = drawn.placed()
+    whole.add(job, offset)
+  }
+
+  whole
+}
+
+fn Fold.parts(self) -> (List<Load>, List<u32>, List<i128>, u32) { (@highs, @ticks, @totals, @laps) }
+
+test "a fold gives the score and the offset that the whole profile does" (
+  fleet: Fleet,
+  mine: Drawn,
+) {
+  whole = profile_of(fleet)
+  (job, _) = mine.placed()
+  fold = Fold(whole, job.period)
+  expect fold.score() == whole.score()
+  expect fold.best_offset(job) == whole.best_offset(job)
+}
+
+test "adding and removing a job are the same before folding as after" (fleet: Fleet, mine: Drawn) {
+  (job, offset) = mine.placed()
+  for period in periods.filter(period => period % job.period == 0) {
+    var fold = Fold(profile_of(fleet), period)
+    fold.add(job, offset)
+    expect fold.parts() == Fold(profile_of(fleet + [mine]), period).parts()
+    fold.remove(job, offset)
+    expect fold.parts() == Fold(profile_of(fleet), period).parts()
+  }
+}

@@ -57,6 +57,27 @@ internal fn Fold.new(profile: Profile, period: Int) -> Fold {
 
 internal fn Fold.period(self) -> Int { @highs.size }
 
+// Folds it again, onto a factor of its period.
+internal fn Fold.narrowed(self, period: Int) -> Fold {
+  require 1 <= period <= @period(), @period() % period == 0
+  claim result.period() == period and result.loads == @loads
+
+  var highs = List.filled(period, Load(0)), ticks = List.filled(period, u32(0))
+  var totals = List.filled(period, i128(0)), phase = 0
+  for at, high in @highs {
+    if high > highs[phase] {
+      highs[phase] = high
+      ticks[phase] = 0
+    }
+
+    if high == highs[phase] { ticks[phase] += @ticks[at] }
+    totals[phase] += @totals[at]
+    phase = next_phase(phase, period)
+  }
+
+  Fold { highs, ticks, totals, laps: @laps * u32(@period() / period), loads: @loads }
+}
+
 internal fn Fold.score(self) -> Score {
   claim (result.peak, result.ticks) == ranking.score_of(@loads)
   claim result.peak >= 0 and 1 <= result.ticks <= @loads.size

@@ -44,3 +44,12 @@ test "adding and removing a job are the same before folding as after" (fleet: Fl
     expect fold.parts() == Fold(profile_of(fleet), period).parts()
   }
 }
+
+test "folding twice is the same as folding once" (fleet: Fleet) {
+  whole = profile_of(fleet)
+  for wide in periods {
+    for narrow in periods.filter(period => wide % period == 0) {
+      expect Fold(whole, wide).narrowed(narrow).parts() == Fold(whole, narrow).parts()
+    }
+  }
+}

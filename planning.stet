@@ -136,8 +136,14 @@ fn Schedule.next_move(self) -> Move? {
 
   proof profile_has_loads(self)
   spec cycle = @cycle()
-  var best: Move? = none, fold = Fold(@profile, 1), best_score = fold.score()
   order = trying_order(@placements)
+
+  // The shortest periods are folded from this, which saves a pass over the cycle for each.
+  var periods = order.map(at => @placements[at].job.period)
+  periods.dedup()
+  frequent = Fold(@profile, first_group(periods, @cycle()).cycle)
+
+  var best: Move? = none, best_score = frequent.score(), fold = frequent.narrowed(1)
   for done, at in order {
     // The lead is a real move, if there's one yet, and no job that was tried beats it.
     invariant fold.loads == @profile.loads and is_lead(@placements, cycle, best, best_score)
@@ -155,7 +161,11 @@ fn Schedule.next_move(self) -> Move? {
     // This is the worst score with which the job would take the lead.
     wins_tie = best is some(move) and job.name < move.name
     goal = Score { peak: best_score.peak, ticks: best_score.ticks - Int(not wins_tie) }
-    if fold.period() != job.period { fold = Fold(@profile, job.period) }
+    if fold.period() != job.period {
+      is_frequent = frequent.period() % job.period == 0
+      fold = if is_frequent { frequent.narrowed(job.period) } else { Fold(@profile, job.period) }
+    }
+
     if not screen.could_reach(fold, job, from, goal) {
       proof screened_job_stays_behind(self, at, best, best_score, fold, goal)
       continue
@@ -189,9 +199,10 @@ fn Schedule.next_move(self) -> Move? {
   best
 }
 
-// Returns the jobs' positions, in an order that only matters for speed. Jobs with the same period
-// come together, to share a fold. Among those it's scrambled, since each job that takes the lead
-// costs a search, and in a fleet that was added from the lightest up, every job would.
+// Returns the jobs' positions, in an order that only matters for speed. The shortest periods come
+// first, and jobs with the same period come together, to share a fold. Among those it's scrambled,
+// since each job that takes the lead costs a search, and in a fleet that was added from the
+// lightest up, every job would.
 fn trying_order(placements: [Placement]) -> List<Int> {
   claim every at in result { 0 <= at < placements.size }
   claim every at in 0..placements.size { result.has(at) }

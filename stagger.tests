@@ -213,3 +213,10 @@ test "the caller may choose any limit from 1 to 1,000,000,000" {
   expect schedule.add(Job("short", 1, 1)) == 0
   expect schedule.add(Job("long", limit + 1, 1)) fails Refusal { reason: :cycle_too_long(_), .. }
 }
+
+test "a group ends before it would cost more than a pass over the whole cycle" {
+  expect first_group([4, 6, 4], 240) == Group { size: 3, cycle: 12 }
+  expect first_group(List.filled(30, Ticks(12)), 240) == Group { size: 20, cycle: 12 }
+  expect first_group([4, 6, each(7, 60, 240, 480), 4], 240) == Group { size: 2, cycle: 12 }
+  expect first_group([60, 4], 240) == Group { size: 0, cycle: 1 }
+}

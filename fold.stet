@@ -64,7 +64,26 @@ internal fn Fold.narrowed(self, period: Int) -> Fold {
 
   var highs = List.filled(period, Load(0)), ticks = List.filled(period, u32(0))
   var totals = List.filled(period, i128(0)), phase = 0
+  proof is_bounded(self)
   for at, high in @highs {
+    invariant highs.size == period and ticks.size == period and totals.size == period
+    invariant phase == phase_of(at, period)
+    invariant every done in 0..at { @highs[done] <= highs[phase_of(done, period)] }
+    invariant every one in 0..period {
+      highs[one] == 0
+        or any done in 0..at { phase_of(done, period) == one and @highs[done] == highs[one] }
+    }
+
+    invariant every one in 0..period {
+      ticks[one] == ticks_gathered(self, period, one, highs[one], at) <= at * @laps
+    }
+
+    invariant every one in 0..period {
+      totals[one] == total_gathered(self, period, one, at) and 0 <= totals[one] <= at << 93
+    }
+
+    proof none_gathered_above(self, period, phase, high, at)
+    prove (at + 1) * @laps <= longest_cycle
     if high > highs[phase] {
       highs[phase] = high
       ticks[phase] = 0
@@ -75,6 +94,16 @@ internal fn Fold.narrowed(self, period: Int) -> Fold {
     phase = next_phase(phase, period)
   }
 
+  proof gathered_highs(self, period, highs.map(high => Int(high)))
+  prove every one in 0..period {
+    ticks[one] == ticks_with(@loads, period, one, highs[one], @loads.size)
+      and totals[one] == phase_total(@loads, period, one, @loads.size)
+  } by {
+    gathered_ticks(self, period, one, highs[one])
+    gathered_total(self, period, one)
+  }
+
+  prove @laps * (@period() / period) * period == @loads.size
   Fold { highs, ticks, totals, laps: @laps * u32(@period() / period), loads: @loads }
 }
 
@@ -84,6 +113,11 @@ internal fn Fold.score(self) -> Score {
 
   var peak = 0, ticks = 0
   for phase, high in @highs {
+    invariant peak >= 0 and every done in 0..phase { @highs[done] <= peak }
+    invariant peak == 0 or any done in 0..phase { @highs[done] == peak }
+    invariant ticks == ticks_gathered(self, 1, 0, peak, phase) and 0 <= ticks <= phase << 32
+
+    proof none_gathered_above(self, 1, 0, high, phase)
     if high > peak {
       peak = high
       ticks = 0
@@ -92,6 +126,7 @@ internal fn Fold.score(self) -> Score {
     if high == peak { ticks += @ticks[phase] }
   }
 
+  proof highest_phases_give_score(self, peak)
   Score { peak, ticks }
 }
 
@@ -99,32 +134,74 @@ internal fn Fold.best_offset(self, job: Job) -> Int {
   require job.period == @period()
   claim ranking.is_best(@loads, job, result)
 
-  if not job.needs_search() { return job.earliest_offset() }
+  if not job.needs_search() {
+    proof profile.earliest_is_best(@loads, job)
+    return job.earliest_offset()
+  }
+
+  proof is_bounded(self)
   profile.search(job, @highs.map(high => Int(high)), @totals, @loads)
 }
 
 internal fn Fold.add(edit self, job: Job, offset: Int) {
   require @period() % job.period == 0, 0 <= offset < job.period
+  proved require every tick, load in @loads {
+    load + job.exact_load(offset, tick) <= Int.max_value()
+  }
 
+  claim @period() == (old self).period() and @loads.size == old @loads.size
+  claim every tick, load in @loads { load == (old @loads)[tick] + job.exact_load(offset, tick) }
+
+  proof load_is_a_rise(job, offset)
   @raise(job, offset, job.steady_load(), job.height())
 }
 
 internal fn Fold.remove(edit self, job: Job, offset: Int) {
   require @period() % job.period == 0, 0 <= offset < job.period
+  proved require every tick, load in @loads { load >= job.exact_load(offset, tick) }
+  claim @period() == (old self).period() and @loads.size == old @loads.size
+  claim every tick, load in @loads { load == (old @loads)[tick] - job.exact_load(offset, tick) }
 
+  proof load_is_a_rise(job, offset)
   @raise(job, offset, -job.steady_load(), -job.height())
 }
 
 // Raises the load by one amount during the job's bursts, and by another between them.
 fn Fold.raise(edit self, job: Job, offset: Int, between: Int, during: Int) {
   require @period() % job.period == 0, 0 <= offset < job.period
+  proved require every tick, load in @loads {
+    0 <= load + rise_at(job, offset, between, during, tick) <= Int.max_value()
+  }
 
+  claim @period() == (old self).period() and @loads.size == old @loads.size
+  claim every tick, load in @loads {
+    load == (old @loads)[tick] + rise_at(job, offset, between, during, tick)
+  }
+
+  spec before = self
+  spec raised = range_list(0, @loads.size)
+    .map(tick => @loads[tick] + rise_at(job, offset, between, during, tick))
+  proof is_bounded(self)
+  proof raised_fold(self, job, offset, between, during, raised)
   burst_length = job.burst_length()
   var since_start = (-offset).floor_mod(job.period)
   for phase in 0..@highs.size {
+    invariant since_start == phase_of(phase - offset, job.period)
+    invariant every done in 0..phase {
+      @highs[done] == before.highs[done] + rise_at(job, offset, between, during, done)
+        and @totals[done] == phase_total(raised, before.period(), done, raised.size)
+    }
+
+    invariant every at in phase..@highs.size {
+      @highs[at] == before.highs[at] and @totals[at] == before.totals[at]
+    }
+
     rise = if since_start < burst_length { during } else { between }
+    prove rise == rise_at(job, offset, between, during, phase)
     @highs[phase] += rise
     @totals[phase] += i128(rise) * @laps
     since_start = next_phase(since_start, job.period)
   }
+
+  @loads = proof_only(raised)
 }

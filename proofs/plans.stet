@@ -109,6 +109,15 @@ proof fn inert_job_stays_behind(schedule: Schedule, at: Int, best: Move?, score:
     }
   } by {
     move_changes_one_job(schedule, at, offset)
+    inert_job_makes_one_load(job, schedule.placements[at].offset, offset)
+  }
+}
+
+proof fn inert_job_makes_one_load(job: Job, offset: Int, other: Int) {
+  require job.load == 0 or not job.needs_search(), job.permits(offset), job.permits(other)
+  claim every tick: Int { job.exact_load(offset, tick) == job.exact_load(other, tick) } by {
+    jobs.load_is_steady_plus_burst(job, offset, tick)
+    jobs.load_is_steady_plus_burst(job, other, tick)
   }
 }
 

@@ -2,6 +2,8 @@ import ./collisions
 import ./rare
 
 fn main() {
+  rare.batch_steers_round_one_run()
+  rare.batch_with_pinned_job()
   rare.plans_for_drawn_fleets()
   rare.plan_with_six_moves()
   rare.plan_with_no_moves()

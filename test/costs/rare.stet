@@ -1,6 +1,6 @@
 // Fleets of frequent jobs, with a rare one that makes the cycle thousands of times as long.
 import random
-import stagger { Job, Move, Offsets, Schedule }
+import stagger { Job, Move, Offsets, Peak, Schedule, Share }
 import ./timing { check, in_time, time_of }
 
 const ninety_days = 7_776_000
@@ -72,4 +72,39 @@ pub fn plans_for_drawn_fleets() {
     _ = schedule.add(audit(if rng.below(2) == 0 { :anywhere } else { :fixed(0) }))
     _ = in_time(limit, "three steps for {kind_count} kinds of job", () => schedule.plan_moves(3))
   }
+}
+
+fn short_jobs(count: Int) -> List<Job> {
+  List.filled_by(count, index => Job("j{index}", [300, 900, 3_600][index % 3], 60))
+}
+
+pub fn batch_with_pinned_job() {
+  limit = search_time() * 20
+  pinned = audit(:fixed(0))
+  var together = Schedule.new()
+  offsets = in_time(limit, "a batch with a pinned job", () => {
+    together.add_all(short_jobs(1_000) + [pinned])
+  })
+
+  check(offsets[..3] == [0, 840, 2_760], "the first three get 0, 840 and 2,760")
+  peak = together.peak()
+  check(peak.load == 95 and peak.tick == 0, "the peak is 95 at tick 0")
+
+  var after = Schedule.new()
+  _ = after.add(pinned)
+  later = in_time(limit, "a batch after a pinned job", () => after.add_all(short_jobs(1_000)))
+  check(later == offsets[..1_000], "they get the same offsets if it's there already")
+
+  var large = Schedule.new()
+  _ = in_time(limit, "a batch of 10,000", () => large.add_all(short_jobs(10_000) + [pinned]))
+}
+
+pub fn batch_steers_round_one_run() {
+  var schedule = Schedule.new()
+  pinned = Job("audit", ninety_days, 600, 5, :fixed(3_600_300))
+  offsets = schedule.add_all([Job("a", 3_600, 600, 2), Job("b", 900, 300), pinned])
+  check(offsets == [900, 0, 3_600_300], "both jobs steer round the audit")
+
+  alone = Peak { load: 5, tick: 3_600_300, jobs: [Share { name: "audit", load: 5 }] }
+  check(schedule.peak() == alone, "the audit makes the peak alone")
 }

@@ -2,6 +2,7 @@ import ./collisions
 import ./rare
 
 fn main() {
+  rare.batches_for_drawn_fleets()
   rare.batch_steers_round_one_run()
   rare.batch_with_pinned_job()
   rare.plans_for_drawn_fleets()

@@ -108,3 +108,24 @@ pub fn batch_steers_round_one_run() {
   alone = Peak { load: 5, tick: 3_600_300, jobs: [Share { name: "audit", load: 5 }] }
   check(schedule.peak() == alone, "the audit makes the peak alone")
 }
+
+// A rare job's load and offsets put it anywhere in the batch's order, or it's there already. The
+// frequent jobs may be pinned too, as they are after a restart.
+pub fn batches_for_drawn_fleets() {
+  var rng = random.new(2)
+  limit = search_time() * 20
+  for round in 0..8 {
+    var batch = frequent_jobs(edit rng, 1 + rng.below(100)), schedule = Schedule.new()
+    if round % 4 == 3 {
+      batch = batch.map(job => Job(job.name, job.period, job.duration, job.load, :fixed(0)))
+    }
+
+    for index, period in [ninety_days, ninety_days / 3, ninety_days / 90] {
+      offsets: Offsets = if rng.below(2) == 0 { :anywhere } else { :fixed(rng.below(period)) }
+      job = Job("rare {index}", period, 600, rng.below(12), offsets)
+      if rng.below(3) == 0 { _ = schedule.add(job) } else { batch.push(job) }
+    }
+
+    _ = in_time(limit, "drawn batch {round}", () => schedule.add_all(batch))
+  }
+}

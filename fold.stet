@@ -131,13 +131,20 @@ internal fn Fold.score(self) -> Score {
 }
 
 internal fn Fold.best_offset(self, job: Job) -> Int {
-  require job.period == @period()
+  require job.period <= @period(), @period() % job.period == 0
   claim ranking.is_best(@loads, job, result)
 
   if not job.needs_search() {
     proof profile.earliest_is_best(@loads, job)
     return job.earliest_offset()
   }
+
+  if job.period == @period() { @search(job) } else { @narrowed(job.period).search(job) }
+}
+
+fn Fold.search(self, job: Job) -> Int {
+  require job.period == @period(), job.burst_length() > 0
+  claim ranking.is_best(@loads, job, result)
 
   proof is_bounded(self)
   profile.search(job, @highs.map(high => Int(high)), @totals, @loads)

@@ -29,9 +29,11 @@ test "a fold gives the score and the offset that the whole profile does" (
 ) {
   whole = profile_of(fleet)
   (job, _) = mine.placed()
-  fold = Fold(whole, job.period)
-  expect fold.score() == whole.score()
-  expect fold.best_offset(job) == whole.best_offset(job)
+  for period in periods.filter(period => period % job.period == 0) {
+    fold = Fold(whole, period)
+    expect fold.score() == whole.score()
+    expect fold.best_offset(job) == whole.best_offset(job)
+  }
 }
 
 test "adding and removing a job are the same before folding as after" (fleet: Fleet, mine: Drawn) {

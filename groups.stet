@@ -26,3 +26,47 @@ fn first_group(periods: [Ticks], whole: CycleLimit) -> Group {
 
   group
 }
+
+// Adds the jobs in order, just as `add` would. They all repeat after `cycle`, which divides the
+// schedule's, so they're placed on a fold and only then go into the whole profile.
+fn Schedule.add_group(edit self, take group: List<Job>, cycle: Ticks) {
+  proved require @accepts_all(group), cycle <= @cycle(), @cycle() % cycle == 0
+  proved require every job in group { cycle % job.period == 0 }
+  claim has_added(old self, self, old group)
+  claim are_best_after((old @placements).size, @placements)
+
+  earlier = @placements.size
+  var fold = Fold(@profile, cycle)
+  for job in take group {
+    offset = fold.best_offset(job)
+    fold.add(job, offset)
+    @positions[job.name] = @placements.size
+    @placements.push(Placement { job, offset })
+  }
+
+  @profile.merge(profile_of(@placements[earlier..], cycle))
+}
+
+// Returns the load of just these jobs, over a cycle after which they all repeat.
+fn profile_of(placements: [Placement], cycle: Ticks) -> Profile {
+  proved require repeat_after(placements, cycle)
+  proved require every placed in placements { placed.job.permits(placed.offset) }
+  proved require placements.sum(placed => placed.job.exact_height()) <= Int.max_value()
+  claim result.cycle() == cycle
+  claim result.total_height == placements.sum(placed => placed.job.exact_height())
+  claim every tick: Int { result.load_at(tick) == combined_load(placements, tick) }
+
+  var profile = Profile.new()
+  profile.stretch_to(cycle)
+  for done, placed in placements {
+    invariant profile.cycle() == cycle
+    invariant profile.total_height == placements[..done].sum(one => one.job.exact_height())
+    invariant every tick: Int {
+      profile.load_at(tick) == combined_load(placements[..done], tick)
+    }
+
+    profile.add(placed.job, placed.offset)
+  }
+
+  profile
+}

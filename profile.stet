@@ -110,6 +110,29 @@ internal fn Profile.add(edit self, job: Job, offset: Int) {
   }
 }
 
+// Adds all the load of a profile whose cycle divides this one's.
+internal fn Profile.merge(edit self, other: Profile) {
+  require @cycle() % other.cycle() == 0, other.total_height <= Int.max_value() - @total_height
+  claim @cycle() == (old self).cycle() and @total_height == old @total_height + other.total_height
+  claim every tick: Int {
+    @load_at(tick) == (old self).load_at(tick) + other.load_at(tick)
+  } by {
+    modular.whole_cycles_keep_phase(tick, 0, @cycle(), other.cycle())
+  }
+
+  @total_height += other.total_height
+  var phase = 0
+  for tick in 0..@loads.size {
+    invariant phase == phase_of(tick, other.cycle())
+    invariant every done in 0..tick {
+      @loads[done] == (old @loads)[done] + other.loads[phase_of(done, other.cycle())]
+    }
+
+    @loads[tick] += other.loads[phase]
+    phase = next_phase(phase, other.cycle())
+  }
+}
+
 // Takes away the load of a job that has this offset. The cycle stays as it is.
 internal fn Profile.remove(edit self, job: Job, offset: Int) {
   require @cycle() % job.period == 0, 0 <= offset < job.period

@@ -302,19 +302,36 @@ pub fn Schedule.add_all(edit self, batch: [Job]) -> List<Int> fails Refusal {
   order = @admit_all(batch)
   spec queue = order.map(index => batch[index])
   spec before = self
-  var offsets = List.filled(batch.size, 0)
-  for done, index in order {
-    // The queue has gone in up to here, so `add` agrees with `admit_all` about the next job.
-    invariant offsets.size == batch.size and has_added(before, self, queue[..done])
-    invariant every placed in order[..done] {
-      @placements.has(Placement { job: batch[placed], offset: offsets[placed] })
+  periods = order.map(index => batch[index].period)
+  earlier = @placements.size
+  var done = 0
+  while done < order.size {
+    // The queue has gone in up to here, so the schedule accepts the next jobs, as `admit_all` did.
+    invariant 0 <= done <= order.size and has_added(before, self, queue[..done])
+    invariant are_best_after(earlier, @placements)
+    decreases order.size - done
+
+    group = first_group(periods[done..], @cycle())
+    count = max(group.size, 1)
+    proof next_jobs_are_accepted(before, self, batch, queue, done, count)
+    if count == 1 {
+      _ = @add(batch[order[done]])
+    } else {
+      @add_group(order[done..done + count].map(index => batch[index]), group.cycle)
     }
 
-    proof next_job_is_accepted(before, self, batch, queue, done)
-    offsets[index] = @add(batch[index])
+    done += count
   }
 
-  prove @placements[before.placements.size..].map(placed => placed.job) == queue
+  prove @placements[earlier..].map(placed => placed.job) == queue
+  var offsets = List.filled(batch.size, 0)
+  for at, index in order {
+    invariant offsets.size == batch.size
+    invariant every seen in 0..at { offsets[order[seen]] == @placements[earlier + seen].offset }
+
+    offsets[index] = @placements[earlier + at].offset
+  }
+
   offsets
 }
 

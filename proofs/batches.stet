@@ -34,11 +34,11 @@ spec fn has_added(schedule: Schedule, grown: Schedule, added: [Job]) -> Bool {
     and every at, job in added { grown.placements[schedule.placements.size + at].job == job }
 }
 
-proof fn grown_stands_for_queue(schedule: Schedule, grown: Schedule, ahead: [Job], job: Job) {
+proof fn grown_stands_for_queue(schedule: Schedule, grown: Schedule, ahead: [Job], next: [Job]) {
   require has_added(schedule, grown, ahead), schedule.has_names_for(ahead)
-  claim grown.has_names_for([job]) == schedule.has_names_for(ahead + [job])
-  claim grown.has_cycle_for([job]) == schedule.has_cycle_for(ahead + [job])
-  claim grown.has_room_for([job]) == schedule.has_room_for(ahead + [job])
+  claim grown.has_names_for(next) == schedule.has_names_for(ahead + next)
+  claim grown.has_cycle_for(next) == schedule.has_cycle_for(ahead + next)
+  claim grown.has_room_for(next) == schedule.has_room_for(ahead + next)
 
   spec added = grown.placements[schedule.placements.size..]
   prove grown.placements == schedule.placements + added
@@ -74,20 +74,23 @@ proof fn refusal_holds_for_batch(
   order_does_not_decide(schedule, batch, queue)
 }
 
-proof fn next_job_is_accepted(
+proof fn next_jobs_are_accepted(
   schedule: Schedule,
   grown: Schedule,
   batch: [Job],
   queue: [Job],
   at: Int,
+  count: Int,
 ) {
   require is_permutation(queue, batch), schedule.accepts_all(batch)
-  require 0 <= at < queue.size, has_added(schedule, grown, queue[..at])
-  claim grown.accepts(queue[at])
+  require 0 <= at <= at + count <= queue.size, has_added(schedule, grown, queue[..at])
+  claim grown.accepts_all(queue[at..at + count])
 
   order_does_not_decide(schedule, batch, queue)
-  fewer_jobs_are_accepted(schedule, queue, at + 1)
-  grown_stands_for_queue(schedule, grown, queue[..at], queue[at])
+  fewer_jobs_are_accepted(schedule, queue, at)
+  fewer_jobs_are_accepted(schedule, queue, at + count)
+  prove queue[..at] + queue[at..at + count] == queue[..at + count]
+  grown_stands_for_queue(schedule, grown, queue[..at], queue[at..at + count])
 }
 
 // Whether these are the names of the jobs `ahead`, and the cycle and the total height that the

@@ -107,6 +107,27 @@ test "a batch is placed in order of demand, however it's listed, and moves no ea
   expect reversed.add_all(batch.reversed()) == offsets.reversed()
 }
 
+// Periods that divide 12 or 30 can share a fold of the horizon, and the drawn jobs come between.
+test "frequent jobs in a batch get the offsets that they would alone, round any rare ones" (
+  earlier: DrawnJobs,
+  later: DrawnJobs,
+) {
+  var schedule = Schedule.new()
+  _ = schedule.add_all(named(earlier, "earlier") + [Job("rare", horizon, 7, 3, :fixed(100))])
+  var model = copy schedule.placements
+  frequent = List.filled_by(12, index => {
+    Job("frequent {index}", [12, 6, 4, 30, 15][index % 5], 1 + index % 7, 1 + index % 4)
+  })
+
+  _ = schedule.add_all(frequent + named(later, "later"))
+  for placed in schedule.placements[model.size..] {
+    expect placed.offset == offset_if_added(model, placed.job)
+    model.push(placed)
+  }
+
+  expect List.filled_by(horizon, tick => schedule.load_at(tick)) == loads_of(model)
+}
+
 test "writing the permitted offsets in another way changes no offset" (
   drawn: DrawnJobs,
   as_list: Bool,

@@ -35,15 +35,30 @@ fn Schedule.add_group(edit self, take group: List<Job>, cycle: Ticks) {
   claim has_added(old self, self, old group)
   claim are_best_after((old @placements).size, @placements)
 
+  spec before = self
+  spec queue = group
   earlier = @placements.size
+  proof profile_has_loads(self)
   var fold = Fold(@profile, cycle)
-  for job in take group {
+  for done, job in take group {
+    invariant fold.period() == cycle and fold.loads == loads_of(@placements, before.cycle())
+    invariant has_placed(before.placements, @placements, queue[..done])
+    invariant are_best_after(earlier, @placements)
+    invariant every placed in @placements { placed.job.permits(placed.offset) }
+    invariant every at, placed in @placements { @positions.get(placed.job.name) == at }
+    invariant every name, at in @positions {
+      0 <= at < @placements.size and @placements[at].job.name == name
+    }
+
     offset = fold.best_offset(job)
+    proof next_of_group_fits(before, @placements, queue, done, cycle, offset)
+    proof best_extends(earlier, @placements, before.cycle(), job, offset)
     fold.add(job, offset)
     @positions[job.name] = @placements.size
     @placements.push(Placement { job, offset })
   }
 
+  proof group_fits(before, @placements, queue, cycle)
   @profile.merge(profile_of(@placements[earlier..], cycle))
 }
 

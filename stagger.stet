@@ -7,7 +7,7 @@ pub module
 must not panic
 must terminate
 
-part groups, planning, proofs/adding, proofs/batches, proofs/changes, proofs/plans
+part groups, planning, proofs/adding, proofs/batches, proofs/changes, proofs/groups, proofs/plans
 
 import ./collisions
 import ./fold as folds { Fold }

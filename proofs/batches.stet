@@ -28,10 +28,13 @@ proof fn distinct_items_count_once(items: [Int], item: Int) {
 
 // Whether `grown` is the schedule with these jobs added.
 spec fn has_added(schedule: Schedule, grown: Schedule, added: [Job]) -> Bool {
-  grown.max_cycle == schedule.max_cycle
-    and schedule.placements.is_prefix_of(grown.placements)
-    and grown.placements.size == schedule.placements.size + added.size
-    and every at, job in added { grown.placements[schedule.placements.size + at].job == job }
+  grown.max_cycle == schedule.max_cycle and has_placed(schedule.placements, grown.placements, added)
+}
+
+spec fn has_placed(earlier: [Placement], grown: [Placement], added: [Job]) -> Bool {
+  earlier.is_prefix_of(grown)
+    and grown.size == earlier.size + added.size
+    and every at, job in added { grown[earlier.size + at].job == job }
 }
 
 proof fn grown_stands_for_queue(schedule: Schedule, grown: Schedule, ahead: [Job], next: [Job]) {

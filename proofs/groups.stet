@@ -1,0 +1,98 @@
+// Why jobs that are placed on a fold leave the schedule that adding them one at a time would.
+
+part of stagger
+
+proof fn group_keeps_cycle(schedule: Schedule, grown: [Placement], added: [Job], cycle: Int) {
+  require has_placed(schedule.placements, grown, added)
+  require cycle >= 1, schedule.cycle() % cycle == 0, every job in added { cycle % job.period == 0 }
+  claim is_cycle_of(grown, schedule.cycle())
+
+  prove every ticks: Int {
+    repeat_after(grown, ticks) == (ticks % schedule.cycle() == 0)
+  } by {
+    prove repeat_after(schedule.placements, ticks) == (ticks % schedule.cycle() == 0)
+    prove every at, placed in grown {
+      if at >= schedule.placements.size and ticks % schedule.cycle() == 0 {
+        ticks % placed.job.period == 0
+      }
+    } by {
+      prove placed.job == added[at - schedule.placements.size] and ticks % cycle == 0
+    }
+  }
+}
+
+proof fn heights_add_up(schedule: Schedule, grown: [Placement], added: [Job]) {
+  require has_placed(schedule.placements, grown, added)
+
+  spec placed_since = grown[schedule.placements.size..]
+  claim grown == schedule.placements + placed_since
+    and placed_since.map(placed => placed.job) == added
+  claim placed_since.sum(placed => placed.job.exact_height())
+    == added.sum(job => job.exact_height())
+  claim grown.sum(placed => placed.job.exact_height())
+    == schedule.profile.total_height + added.sum(job => job.exact_height())
+
+  prove grown == schedule.placements + placed_since
+  prove placed_since.map(placed => placed.job) == added
+}
+
+proof fn next_of_group_fits(
+  schedule: Schedule,
+  grown: [Placement],
+  group: [Job],
+  at: Int,
+  cycle: Int,
+  offset: Int,
+) {
+  require schedule.accepts_all(group), 0 <= at < group.size
+  require has_placed(schedule.placements, grown, group[..at])
+  require cycle >= 1, schedule.cycle() % cycle == 0, every job in group { cycle % job.period == 0 }
+
+  spec job = group[at]
+  claim every placed in grown { placed.job.name != job.name }
+  claim is_cycle_of(grown, schedule.cycle()) and schedule.cycle() % job.period == 0
+  claim every tick: Int {
+    combined_load(grown, tick) + job.exact_load(offset, tick) <= Int.max_value()
+  } by {
+    load_is_within_heights(grown, tick)
+    jobs.height_is_highest_load(job, offset, tick)
+  }
+
+  group_keeps_cycle(schedule, grown, group[..at], cycle)
+  heights_add_up(schedule, grown, group[..at])
+  fewer_jobs_are_accepted(schedule, group, at + 1)
+}
+
+proof fn best_extends(earlier: Int, placements: [Placement], cycle: Int, job: Job, offset: Int) {
+  require are_best_after(earlier, placements)
+  require cycle <= Int.max_value(), is_cycle_of(placements, cycle), cycle % job.period == 0
+  require 0 <= offset < job.period, ranking.is_best(loads_of(placements, cycle), job, offset)
+
+  spec grown = placements + [Placement { job, offset }]
+  claim are_best_after(earlier, grown)
+
+  prove repeat_after(placements, cycle)
+  best_gives_lowest_peak(placements, cycle, job, offset)
+  prove is_cycle_of(grown, cycle)
+  prove grown[..grown.size - 1] == placements and ends_with_best(grown)
+  prove every at in 0..=placements.size { grown[..at] == placements[..at] }
+}
+
+proof fn group_fits(schedule: Schedule, grown: [Placement], group: [Job], cycle: Int) {
+  require schedule.accepts_all(group), has_placed(schedule.placements, grown, group)
+  require cycle >= 1, schedule.cycle() % cycle == 0, every job in group { cycle % job.period == 0 }
+
+  spec added = grown[schedule.placements.size..]
+  claim is_cycle_of(grown, schedule.cycle()) and repeat_after(added, cycle)
+  claim grown.all_distinct(placed => placed.job.name)
+  claim grown.sum(placed => placed.job.exact_height())
+    == schedule.profile.total_height + added.sum(placed => placed.job.exact_height())
+  claim grown.sum(placed => placed.job.exact_height()) <= Int.max_value()
+  claim every tick: Int {
+    combined_load(grown, tick)
+      == combined_load(schedule.placements, tick) + combined_load(added, tick)
+  }
+
+  group_keeps_cycle(schedule, grown, group, cycle)
+  heights_add_up(schedule, grown, group)
+}

@@ -1,3 +1,4 @@
+import sim
 import stagger { ChangeRefusal, Job, Move, Placement, Refusal, Schedule, Share, UpdateRefusal }
 import ./plain { DrawnJobs, Pick, highest, horizon, idle, named, permitted, rewritten, with_runs }
 
@@ -359,4 +360,30 @@ test "a plan's moves are accepted, give their peaks, never raise it and end by l
   }
 
   expect schedule.plan_moves(Int.max_value()).is_empty()
+}
+
+// Every step allocates, so a plan that took even one step too many would cost more with no limit.
+test "a plan takes no more steps once the jobs with one offset reach the peak by themselves" (
+  drawn: DrawnJobs,
+  spread: SmallLimit,
+  pick: Pick,
+  as_list: Bool,
+) {
+  var schedule = lumpy(named(drawn, "job"), spread)
+  peaks = schedule.plan_moves(6).map(move => move.peak) + [schedule.peak().load]
+
+  // Two more jobs share a quiet tick, and together make one of the peaks that a plan goes through.
+  loads = loads_of(schedule.placements)
+  quiet = loads.find_min_by(load => load) else panic("there are no ticks")
+  held = peaks[pick % peaks.size]
+  _ = schedule.add(Job("p", horizon, 1, held / 2, :fixed(quiet)))
+  _ = schedule.add(rewritten(Job("q", horizon, 1, held - held / 2, :fixed(quiet)), as_list))
+
+  plan = schedule.plan_moves(Int.max_value())
+  expect plan == plain_plan(schedule.placements, Int.max_value())
+  pinned = schedule.placements.filter(placed => Set.of(permitted(placed.job)).size == 1)
+  if highest(loads_of(pinned)) == (plan.last()?.peak else schedule.peak().load) {
+    unlimited = sim.bytes_allocated(() => { _ = schedule.plan_moves(Int.max_value()) })
+    expect unlimited == sim.bytes_allocated(() => { _ = schedule.plan_moves(plan.size + 1) })
+  }
 }

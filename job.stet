@@ -246,7 +246,7 @@ internal fn Job.load_at(self, offset: Int, tick: Int) -> Load {
 }
 
 // Whether the job permits more than one offset. It may go through the whole of a list.
-fn Job.has_choice(self) -> Bool {
+internal fn Job.has_choice(self) -> Bool {
   claim result == not @has_one_place()
 
   // Where there's a choice, these are two offsets that show it.

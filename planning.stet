@@ -8,28 +8,30 @@ pub data Move { name: Text, from: Int, to: Int, peak: Int }
 // Returns at most `max_moves` moves, to be made in order, and doesn't make them. Each is the best
 // after those before it, and the last one lowers the peak.
 pub fn Schedule.plan_moves(self, max_moves: Int) -> List<Move> {
-  claim any steps: List<Move> {
-    are_all_steps(@placements, @cycle(), max_moves, steps)
-      and is_worthwhile_part(result, steps, peak_of(@placements, @cycle()))
-  }
-
+  claim is_plan(@placements, @cycle(), max_moves, result)
   claim result.size <= max(max_moves, 0) and are_steps(@placements, @cycle(), result)
   claim if result.last() is some(last) { last.peak < peak_of(@placements, @cycle()) }
 
   proof profile_has_loads(self)
   spec cycle = @cycle()
   spec start = peak_of(@placements, cycle)
+
+  // Once the peak is down to this, any more steps would only be dropped.
+  lowest = if max_moves > 0 { @pinned_peak() } else { 0 }
+  prove pinned_load(@placements, 0) >= 0 by { pinned_load_is_part(@placements, 0) }
   var trial = copy self, moves = List<Move>(), peak = @profile.score().peak, worthwhile = 0
-  while moves.size < max_moves {
+  while moves.size < max_moves and peak > lowest {
     invariant trial.placements == after_moves(@placements, moves) and trial.cycle() == cycle
     invariant peak == peak_of(trial.placements, cycle) == peak_after(moves, moves.size, start)
     invariant 0 <= worthwhile <= moves.size
       and is_worthwhile_part(moves[..worthwhile], moves, start)
     invariant peak <= start and (worthwhile == 0 or moves[worthwhile - 1].peak < start)
+    invariant is_held_at(trial.placements, cycle, lowest)
 
     move = trial.next_move() else break
     spec before = trial.placements
     proof next_move_is_sound(before, cycle, move)
+    proof step_is_held(before, cycle, lowest, move)
     trial.move(move.name, move.to) catch _ { panic("a planned move is permitted") }
     moves.push(move)
     if move.peak < peak {
@@ -38,10 +40,50 @@ pub fn Schedule.plan_moves(self, max_moves: Int) -> List<Move> {
     }
   }
 
-  // These are the steps that the first claim speaks of.
-  prove are_all_steps(@placements, cycle, max_moves, moves)
+  proof later_steps_are_dropped(@placements, cycle, max_moves, moves, moves[..worthwhile], lowest)
   copy moves[..worthwhile]
 }
+
+// The peak that's made by just the jobs that permit one offset. No move can go below it.
+fn Schedule.pinned_peak(self) -> Int {
+  claim is_held_at(@placements, @cycle(), result)
+
+  var pinned = @placements.filter(placed => not placed.job.has_choice())
+  pinned.sort_by(placed => placed.job.period)
+
+  // The jobs with each period share one pass over the cycle.
+  runs = pinned.chunks_by(placed => placed.job.period)
+  proof runs_make_pinned_load(self, pinned, runs)
+  var profile = Profile.new()
+  cycle = cycle_of(pinned, @cycle())
+  profile.stretch_to(cycle)
+  for done, run in runs {
+    invariant profile.cycle() == cycle
+    invariant profile.total_height == runs[..done].sum(one => height_of(one))
+    invariant every tick: Int {
+      profile.load_at(tick) == runs[..done].sum(one => combined_load(one, tick))
+    }
+
+    prove repeat_after(pinned, cycle) and repeat_after(run, run[0].job.period)
+    prove runs[..done + 1].sum(one => height_of(one)) <= runs.sum(one => height_of(one))
+    profile.merge(profile_of(run, run[0].job.period))
+  }
+
+  tick = profile.peak_tick()
+  prove pinned_load(@placements, tick) == profile.load_at(tick)
+  profile.load_at(tick)
+}
+
+// Whether this is what the four steps in README.md give.
+pub spec fn is_plan(start: [Placement], cycle: Int, max_moves: Int, plan: [Move]) -> Bool {
+  any steps: Steps {
+    are_all_steps(start, cycle, max_moves, steps.moves)
+      and is_worthwhile_part(plan, steps.moves, peak_of(start, cycle))
+  }
+}
+
+// These include steps that are never taken, so unlike a List, they needn't fit in memory.
+pub spec data Steps { moves: List<Move> }
 
 // Whether these steps go on until the limit, or until no move would leave a better score.
 pub spec fn are_all_steps(start: [Placement], cycle: Int, max_moves: Int, steps: [Move]) -> Bool {

@@ -7,7 +7,14 @@ pub module
 must not panic
 must terminate
 
-part groups, planning, proofs/adding, proofs/batches, proofs/changes, proofs/groups, proofs/plans
+part groups
+part planning
+part proofs/adding
+part proofs/batches
+part proofs/changes
+part proofs/groups
+part proofs/pinned
+part proofs/plans
 
 import ./collisions
 import ./fold as folds { Fold }

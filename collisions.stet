@@ -68,6 +68,8 @@ internal fn can_stay_apart(a: Job, b: Job) -> Bool {
   b_lone = [first_written(b)]
   of_a = choices_of(a, a_lone)
   of_b = choices_of(b, b_lone)
+
+  // The test gives the same answer with the jobs either way round.
   proof separable_jobs_fit(a, of_a, b, of_b)
   proof separable_jobs_fit(b, of_b, a, of_a)
   if of_a.firsts.size >= of_b.firsts.size {
@@ -97,10 +99,6 @@ fn has_fit(a: Job, of_a: Choices, b: Job, of_b: Choices) -> Bool {
   slack = i128(ring) - a.duration - b.duration
   widest_gap = slack + of_a.spread + of_b.spread
   starts = of_b.firsts.map(first => on_ring(first, of_b.spread, ring)).sorted()
-  prove every first in of_b.firsts { starts.has(on_ring(first, of_b.spread, ring)) }
-  prove every start in starts {
-    any first in of_b.firsts { start == on_ring(first, of_b.spread, ring) }
-  }
 
   for done, first in of_a.firsts {
     invariant every tried in of_a.firsts[..done] {

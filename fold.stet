@@ -114,10 +114,8 @@ internal fn Fold.score(self) -> Score {
   var peak = 0, ticks = 0
   for phase, high in @highs {
     invariant peak >= 0 and every done in 0..phase { @highs[done] <= peak }
-    invariant peak == 0 or any done in 0..phase { @highs[done] == peak }
     invariant ticks == ticks_gathered(self, 1, 0, peak, phase) and 0 <= ticks <= phase << 32
 
-    proof none_gathered_above(self, 1, 0, high, phase)
     if high > peak {
       peak = high
       ticks = 0

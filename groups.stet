@@ -16,9 +16,6 @@ fn first_group(periods: [Ticks], whole: CycleLimit) -> Group {
 
   var group = Group { size: 0, cycle: 1 }
   for done, period in periods {
-    invariant group.size == done and group.cycle <= whole and whole % group.cycle == 0
-    invariant every earlier in periods[..done] { group.cycle % earlier == 0 }
-
     cycle = common_cycle(group.cycle, period, whole) else break
     if whole % cycle != 0 or whole / cycle < max(done + 1, fewest_laps) { break }
     group = Group { size: done + 1, cycle }
@@ -41,9 +38,10 @@ fn Schedule.add_group(edit self, take group: List<Job>, cycle: Ticks) {
   proof profile_has_loads(self)
   var fold = Fold(@profile, cycle)
   for done, job in take group {
-    invariant fold.period() == cycle and fold.loads == loads_of(@placements, before.cycle())
-    invariant has_placed(before.placements, @placements, queue[..done])
+    // The fold keeps up with the placements, so each job gets its best offset. The profile doesn't.
     invariant are_best_after(earlier, @placements)
+    invariant has_placed(before.placements, @placements, queue[..done])
+    invariant fold.period() == cycle and fold.loads == loads_of(@placements, before.cycle())
     invariant every placed in @placements { placed.job.permits(placed.offset) }
     invariant every at, placed in @placements { @positions.get(placed.job.name) == at }
     invariant every name, at in @positions {
@@ -73,15 +71,7 @@ fn profile_of(placements: [Placement], cycle: Ticks) -> Profile {
 
   var profile = Profile.new()
   profile.stretch_to(cycle)
-  for done, placed in placements {
-    invariant profile.cycle() == cycle
-    invariant profile.total_height == placements[..done].sum(one => one.job.exact_height())
-    invariant every tick: Int {
-      profile.load_at(tick) == combined_load(placements[..done], tick)
-    }
-
-    profile.add(placed.job, placed.offset)
-  }
+  for placed in placements { profile.add(placed.job, placed.offset) }
 
   profile
 }

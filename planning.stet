@@ -18,7 +18,7 @@ pub fn Schedule.plan_moves(self, max_moves: Int) -> List<Move> {
 
   // Once the peak is down to this, any more steps would only be dropped.
   lowest = if max_moves > 0 { @pinned_peak() } else { 0 }
-  prove pinned_load(@placements, 0) >= 0 by { pinned_load_is_part(@placements, 0) }
+  prove pinned_load(@placements, 0) >= 0
   var trial = copy self, moves = List<Move>(), peak = @profile.score().peak, worthwhile = 0
   while moves.size < max_moves and peak > lowest {
     invariant trial.placements == after_moves(@placements, moves) and trial.cycle() == cycle
@@ -58,7 +58,6 @@ fn Schedule.pinned_peak(self) -> Int {
   cycle = cycle_of(pinned, @cycle())
   profile.stretch_to(cycle)
   for done, run in runs {
-    invariant profile.cycle() == cycle
     invariant profile.total_height == runs[..done].sum(one => height_of(one))
     invariant every tick: Int {
       profile.load_at(tick) == runs[..done].sum(one => combined_load(one, tick))
@@ -223,15 +222,8 @@ fn Schedule.next_move(self) -> Move? {
     fold.remove(job, to)
     fold.add(job, from)
     if score <= goal {
-      spec earlier_best = best
-      spec earlier_score = best_score
       best = Move { name: job.name, from, to, peak: score.peak }
       best_score = score
-      prove every tried in order[..done] {
-        stays_behind(@placements, cycle, tried, best, best_score)
-      } by {
-        prove stays_behind(@placements, cycle, tried, earlier_best, earlier_score)
-      }
     }
 
     prove stays_behind(@placements, cycle, at, best, best_score)

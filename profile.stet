@@ -116,8 +116,6 @@ internal fn Profile.merge(edit self, other: Profile) {
   claim @cycle() == (old self).cycle() and @total_height == old @total_height + other.total_height
   claim every tick: Int {
     @load_at(tick) == (old self).load_at(tick) + other.load_at(tick)
-  } by {
-    modular.whole_cycles_keep_phase(tick, 0, @cycle(), other.cycle())
   }
 
   @total_height += other.total_height
@@ -215,6 +213,8 @@ internal fn search(
   var best = first
   for offset in first + 1..job.period {
     invariant 0 <= best < offset and is_permitted[best]
+
+    // No permitted offset so far ranks above the best.
     invariant every other in 0..offset {
       if is_permitted[other] {
         (highs[best], totals[best], best) <= (highs[other], totals[other], other)

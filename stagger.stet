@@ -212,7 +212,6 @@ pub fn Schedule.add(edit self, take job: Job) -> Int fails Refusal {
   claim if fails Refusal(refusal) { (old self).explains(refusal, [], old job) }
 
   cycle = admit(job, @positions.has(job.name), @cycle(), @profile.total_height, @max_cycle)
-  prove repeat_after(@placements, cycle) and cycle % job.period == 0
   @profile.stretch_to(cycle)
   offset = @profile.best_offset(job)
   prove @profile.loads == loads_of(@placements, cycle)
@@ -315,7 +314,6 @@ pub fn Schedule.add_all(edit self, batch: [Job]) -> List<Int> fails Refusal {
   while done < order.size {
     // The queue has gone in up to here, so the schedule accepts the next jobs, as `admit_all` did.
     invariant 0 <= done <= order.size and has_added(before, self, queue[..done])
-    invariant are_best_after(earlier, @placements)
     decreases order.size - done
 
     group = first_group(periods[done..], @cycle())
@@ -333,7 +331,6 @@ pub fn Schedule.add_all(edit self, batch: [Job]) -> List<Int> fails Refusal {
   prove @placements[earlier..].map(placed => placed.job) == queue
   var offsets = List.filled(batch.size, 0)
   for at, index in order {
-    invariant offsets.size == batch.size
     invariant every seen in 0..at { offsets[order[seen]] == @placements[earlier + seen].offset }
 
     offsets[index] = @placements[earlier + at].offset
@@ -711,8 +708,6 @@ pub fn unavoidable_collisions(batch: [Job]) -> List<Collision> {
 
   var found = List<Collision>()
   for index, first in batch {
-    invariant found == collisions_of_first(index, batch)
-
     for later in index + 1..batch.size {
       invariant found
         == collisions_of_first(index, batch) + collisions_with(first, batch[index + 1..later])

@@ -51,7 +51,6 @@ proof fn tick_is_within_high(
   modular.whole_cycles_keep_phase(tick, offset, cycle, job.period)
   profile.meets_in_burst(job, offset, phase)
   jobs.load_is_steady_plus_burst(job, offset, tick)
-  jobs.load_is_steady_plus_burst(job, other, tick)
   jobs.height_is_highest_load(job, offset, tick)
   prove loads_of(placements, cycle)[phase] == combined_load(placements, tick)
 }

@@ -90,9 +90,7 @@ proof fn next_jobs_are_accepted(
   claim grown.accepts_all(queue[at..at + count])
 
   order_does_not_decide(schedule, batch, queue)
-  fewer_jobs_are_accepted(schedule, queue, at)
   fewer_jobs_are_accepted(schedule, queue, at + count)
-  prove queue[..at] + queue[at..at + count] == queue[..at + count]
   grown_stands_for_queue(schedule, grown, queue[..at], queue[at..at + count])
 }
 

@@ -46,8 +46,6 @@ proof fn ticks_in_steps(period: Int, phase: Int, count: Int) {
 proof fn phase_has_laps(period: Int, phase: Int, laps: Int) {
   require 0 <= phase < period
   claim ticks_in(period, phase, laps * period) == laps
-
-  modular.splits_one_way(laps * period - 1 - phase, period, laps - 1, period - 1 - phase)
 }
 
 proof fn phase_is_bounded(loads: [Int], period: Int, phase: Int, high: Int, count: Int) {
@@ -57,10 +55,7 @@ proof fn phase_is_bounded(loads: [Int], period: Int, phase: Int, high: Int, coun
   claim ticks_with(loads, period, phase, high, count) <= ticks_in(period, phase, count)
   decreases count
 
-  if count > 0 {
-    phase_is_bounded(loads, period, phase, high, count - 1)
-    ticks_in_steps(period, phase, count - 1)
-  }
+  if count > 0 { phase_is_bounded(loads, period, phase, high, count - 1) }
 }
 
 proof fn total_is_bounded(totals: [i128]) {
@@ -80,7 +75,6 @@ proof fn is_bounded(fold: Fold) {
     0 <= fold.totals[phase] <= 1 << 93 and fold.ticks[phase] <= fold.laps
   } by {
     phase_is_bounded(fold.loads, fold.period(), phase, fold.highs[phase], fold.loads.size)
-    phase_has_laps(fold.period(), phase, fold.laps)
   }
 
   total_is_bounded(fold.totals)
@@ -93,8 +87,6 @@ spec fn rise_at(job: Job, offset: Int, between: Int, during: Int, tick: Int) -> 
 proof fn load_is_a_rise(job: Job, offset: Int) {
   claim every tick: Int {
     job.exact_load(offset, tick) == rise_at(job, offset, job.steady_load(), job.height(), tick)
-  } by {
-    load_is_steady_plus_burst(job, offset, tick)
   }
 }
 
@@ -121,8 +113,6 @@ proof fn raised_phase(
   if count > 0 {
     raised_phase(loads, raised, period, phase, high, rise, count - 1)
     ticks_in_steps(period, phase, count - 1)
-  } else {
-    phase_has_laps(period, phase, 0)
   }
 }
 
@@ -282,12 +272,6 @@ proof fn gathered_highs(fold: Fold, period: Int, highs: [Int]) {
 
   prove every at, high in fold.highs {
     occurs_in_phase(fold.loads, period, phase_of(at, period), high)
-  } by {
-    prove occurs_in_phase(fold.loads, fold.period(), at, high)
-  }
-
-  prove every phase, high in highs { occurs_in_phase(fold.loads, period, phase, high) } by {
-    prove phase_of(phase, period) == phase and fold.loads[phase] <= high
   }
 }
 
@@ -298,8 +282,6 @@ proof fn highest_phases_give_score(fold: Fold, peak: Int) {
   claim 1 <= ticks_gathered(fold, 1, 0, peak, fold.period()) <= fold.loads.size
 
   gathered_highs(fold, 1, [peak])
-  prove occurs_in_phase(fold.loads, 1, 0, peak)
-  prove fold.loads.has(peak) and every load in fold.loads { load <= peak }
   gathered_ticks(fold, 1, 0, peak)
   phases_add_up(fold.loads, 1, peak, fold.loads.size)
 }

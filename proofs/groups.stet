@@ -6,19 +6,6 @@ proof fn group_keeps_cycle(schedule: Schedule, grown: [Placement], added: [Job],
   require has_placed(schedule.placements, grown, added)
   require cycle >= 1, schedule.cycle() % cycle == 0, every job in added { cycle % job.period == 0 }
   claim is_cycle_of(grown, schedule.cycle())
-
-  prove every ticks: Int {
-    repeat_after(grown, ticks) == (ticks % schedule.cycle() == 0)
-  } by {
-    prove repeat_after(schedule.placements, ticks) == (ticks % schedule.cycle() == 0)
-    prove every at, placed in grown {
-      if at >= schedule.placements.size and ticks % schedule.cycle() == 0 {
-        ticks % placed.job.period == 0
-      }
-    } by {
-      prove placed.job == added[at - schedule.placements.size] and ticks % cycle == 0
-    }
-  }
 }
 
 proof fn heights_add_up(schedule: Schedule, grown: [Placement], added: [Job]) {
@@ -31,9 +18,6 @@ proof fn heights_add_up(schedule: Schedule, grown: [Placement], added: [Job]) {
     == added.sum(job => job.exact_height())
   claim grown.sum(placed => placed.job.exact_height())
     == schedule.profile.total_height + added.sum(job => job.exact_height())
-
-  prove grown == schedule.placements + placed_since
-  prove placed_since.map(placed => placed.job) == added
 }
 
 proof fn next_of_group_fits(
@@ -58,7 +42,6 @@ proof fn next_of_group_fits(
     jobs.height_is_highest_load(job, offset, tick)
   }
 
-  group_keeps_cycle(schedule, grown, group[..at], cycle)
   heights_add_up(schedule, grown, group[..at])
   fewer_jobs_are_accepted(schedule, group, at + 1)
 }
@@ -71,11 +54,8 @@ proof fn best_extends(earlier: Int, placements: [Placement], cycle: Int, job: Jo
   spec grown = placements + [Placement { job, offset }]
   claim are_best_after(earlier, grown)
 
-  prove repeat_after(placements, cycle)
   best_gives_lowest_peak(placements, cycle, job, offset)
   prove is_cycle_of(grown, cycle)
-  prove grown[..grown.size - 1] == placements and ends_with_best(grown)
-  prove every at in 0..=placements.size { grown[..at] == placements[..at] }
 }
 
 proof fn group_fits(schedule: Schedule, grown: [Placement], group: [Job], cycle: Int) {
@@ -94,5 +74,4 @@ proof fn group_fits(schedule: Schedule, grown: [Placement], group: [Job], cycle:
   }
 
   group_keeps_cycle(schedule, grown, group, cycle)
-  heights_add_up(schedule, grown, group)
 }

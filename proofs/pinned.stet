@@ -62,10 +62,6 @@ proof fn runs_make_pinned_load(schedule: Schedule, pinned: [Placement], runs: [L
 
 proof fn pinned_load_is_part(placements: [Placement], tick: Int) {
   claim 0 <= pinned_load(placements, tick) <= combined_load(placements, tick)
-
-  prove every placed in placements { placed.job.exact_load(placed.offset, tick) >= 0 } by {
-    jobs.height_is_highest_load(placed.job, placed.offset, tick)
-  }
 }
 
 // A step never moves a pinned job, so it leaves at least their load.
@@ -75,15 +71,10 @@ proof fn step_is_held(placements: [Placement], cycle: Int, load: Int, move: Move
   spec moved = with_move(placements, move.name, move.to)
   claim is_held_at(moved, cycle, load) and move.peak >= load
 
-  prove every placed in placements {
-    if placed.job.name == move.name { placed.job.permits(move.to) }
-  }
-
   prove every at, placed in placements {
     moved[at].job == placed.job and (moved[at] == placed or not placed.job.has_one_place())
   }
 
-  prove height_of(moved) == height_of(placements)
   prove every tick in 0..cycle {
     pinned_load(moved, tick) == pinned_load(placements, tick)
       and pinned_load(moved, tick) <= move.peak
@@ -99,8 +90,6 @@ proof fn peak_fits(placements: [Placement], cycle: Int, name: Str, offset: Int) 
   spec moved = with_move(placements, name, offset)
   claim peak_of(moved, cycle) <= Int.max_value()
 
-  prove moved.map(placed => placed.job.exact_height())
-    == placements.map(placed => placed.job.exact_height())
   prove every tick in 0..cycle { combined_load(moved, tick) <= Int.max_value() } by {
     load_is_within_heights(moved, tick)
   }
@@ -167,17 +156,11 @@ proof fn later_steps_are_dropped(
 
   decreases max(max_moves - steps.size, 0)
 
-  if steps.size >= max_moves or has_no_next_move(now, cycle) {
-    spec all = Steps { moves: steps }
-    prove are_all_steps(start, cycle, max_moves, all.moves)
-  } else if leading_move(now, cycle, now.size) is some(move) {
-    prove is_next_move(now, cycle, move)
+  spec goes_on = steps.size < max_moves and not has_no_next_move(now, cycle)
+  if goes_on and leading_move(now, cycle, now.size) is some(move) {
     step_is_held(now, cycle, lowest, move)
     next_move_is_sound(now, cycle, move)
     spec longer = steps + [move]
-    prove longer[..steps.size] == steps
-    prove after_moves(start, longer) == with_move(now, move.name, move.to)
-    prove every done in 0..=steps.size { longer[..done] == steps[..done] }
     later_steps_are_dropped(start, cycle, max_moves, longer, plan, lowest)
   }
 }

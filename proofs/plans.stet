@@ -15,8 +15,6 @@ proof fn has_loads_without(schedule: Schedule, at: Int, loads: [Int]) {
   }
 
   claim loads == loads_of(schedule.placements.without(at), schedule.cycle())
-
-  profile_has_loads(schedule)
 }
 
 proof fn move_changes_one_job(schedule: Schedule, at: Int, to: Int) {
@@ -117,7 +115,6 @@ proof fn inert_job_makes_one_load(job: Job, offset: Int, other: Int) {
   require job.load == 0 or not job.needs_search(), job.permits(offset), job.permits(other)
   claim every tick: Int { job.exact_load(offset, tick) == job.exact_load(other, tick) } by {
     jobs.load_is_steady_plus_burst(job, offset, tick)
-    jobs.load_is_steady_plus_burst(job, other, tick)
   }
 }
 

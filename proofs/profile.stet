@@ -41,7 +41,6 @@ proof fn window_has_highest_met(loads: [Int], job: Job, highs: [Int], offset: In
       == windows.covers(offset, job.duration % job.period, job.period, phase_of(tick, job.period))
   } by {
     meets_in_burst(job, offset, tick)
-    burst_is_window(job, offset, tick)
   }
 }
 
@@ -73,13 +72,6 @@ proof fn window_has_total_met(loads: [Int], job: Job, totals: [i128], offset: In
       phase => part_met(loads, job, offset, phase, tick),
       _ => 0,
     )
-  }
-
-  prove every phase in 0..job.period {
-    (if windows.covers(offset, width, job.period, phase) { totals[phase] } else { 0 })
-      == range_list(0, loads.size).sum(tick => part_met(loads, job, offset, phase, tick))
-  } by {
-    cases windows.covers(offset, width, job.period, phase)
   }
 
   sum_by_rows_or_columns(

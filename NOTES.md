@@ -25,6 +25,10 @@ None.
 19. An updated job keeps its offset, and shows its new description as I wrote it. Every job keeps its position in the placements, and all the others are just as they were. An update never adds a job.
 20. An update is refused only for an unknown name, a present offset that the new description doesn't permit, a cycle over my limit or loads that don't fit in an Int. The old description doesn't count toward those. I'm given the name and a true reason, and nothing changes.
 21. Updating a job to just what it already is, is accepted and changes nothing.
+22. A rare job doesn't make each of my frequent jobs pay for its cycle in a batch or a plan, whether it goes in first, goes in last or is there already.
+23. Once the jobs that permit just one offset reach the peak by themselves, a plan comes back promptly, whatever its limit.
+24. A job with one permitted offset needs no more memory than a fixed one, however that's written.
+25. Listing my jobs in another order doesn't make finding their collisions much slower.
 
 ## Other rules
 - A job has always been repeating, so a run that crosses the end of the cycle also counts at tick 0.

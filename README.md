@@ -64,7 +64,6 @@ It fails with `InvalidJob` if the period or the duration is under 1, the load is
 - **Which order.** `add_all` first places the jobs that permit just one offset, so that the others can steer round them. Those are `:fixed(5)`, `:between(5, 5)`, `:one_of([5])` and `:one_of([5, 5])` alike, and any job with a period of 1. Then it places the jobs that have a choice, however small. In each group, the highest load at once goes first. A tie goes to the job that runs for more of its period, and then by name, so the order of your list doesn't change any offset.
 - **One job at a time.** Each choice is the best at the moment when the job is added. Moving the jobs before it might give a lower peak still, and jobs that could each avoid the others may still end up meeting.
 - **After a restart,** make a new schedule, add the jobs and move each to its saved offset, as under "Bringing in a running fleet". Giving each its saved offset as `:fixed(offset)` restores the same load, but loses its permitted offsets, so it can't be moved.
-- **Cost.** Adding a job takes time in proportion to the cycle, alone or in a batch, and a refusal comes before any job is placed. A thousand jobs over a week of seconds take about 5 seconds, or 10 if they're all weekly. A schedule keeps 8 bytes for each tick of the cycle, and a search briefly needs up to about 50 more for each tick of the job's period. A move takes no longer than about an addition, and a removal also goes through the other jobs. An update takes no longer than about a removal and an addition. Finding collisions looks at every pair of jobs, and goes through their `:one_of` lists again for each pair. A thousand jobs that each list thousands of offsets take about 20 seconds.
 
 ## Updating a job
 ```stet
@@ -94,7 +93,7 @@ If the present offset is the trouble, first `move` the job to one that both desc
 A job may appear more than once. A limit of 0 or less gives an empty plan, and there's no upper bound.
 
 - **A plan needn't reach the lowest possible peak,** whatever its limit. It moves one job at a time, and never by way of a higher peak. A larger limit may give a plan where a smaller one gives none.
-- **Cost.** Ten steps usually take about as long as adding the jobs did. For a thousand jobs over a week of seconds that's 2 to 5 seconds, or 10 to 25 if they're all weekly. Steps that are dropped take as long as the others. A step is slower if many jobs have an offset that would help, but isn't the one that they would get. The slowest fleet measured, of weekly jobs that each run for over 99% of the week, took about 50 seconds, and at worst each step would take about one and a half times as long as adding the jobs. Planning briefly needs a copy of the schedule, and up to about 70 more bytes for each tick of the cycle.
+- **A plan can spend a long time on steps that are dropped,** which take as long as the others. It comes back without any more once the jobs that permit just one offset reach the peak by themselves, at the start or after some moves. If the peak is stuck for any other reason, only your limit or step 3 ends the plan, and a high limit can mean minutes for an empty one.
 
 ### Bringing in a running fleet
 Add the jobs with the offsets that you really permit, and move each to its present offset. Then plan, and make the moves.
@@ -111,7 +110,19 @@ for move in schedule.plan_moves(5) {
 }
 ```
 
-A job's present offset has to be one that it permits, or that move is refused.
+A job's present offset has to be one that it permits, or that move is refused. Each move goes over the whole cycle, so bring in the frequent jobs before you add any rare ones.
+
+## Time and memory
+The times are from an optimized build, and ticks are seconds. A job needs no search if it permits just one offset, however that's written.
+
+- **Adding a job** takes time in proportion to the cycle. A thousand jobs over a week take 5 to 10 seconds, or 10 to 30 if they're all weekly. A refusal comes before any job is placed.
+- **A batch** is quicker if its jobs are frequent. Jobs that come together in its order, and whose own common cycle is at most an eighth of the schedule's, each take time in proportion to that shorter cycle, and share a few passes over the long one. So 10,000 jobs that repeat within the hour and one that runs every 90 days take about a second, wherever the rare one comes, and even if it's there already. Added one at a time after it, they'd take about ten minutes.
+- **A move** takes no longer than about an addition that needs a search, and a removal also goes through the other jobs. An update takes no longer than about a removal and such an addition.
+- **Each step of a plan** makes a few passes over the cycle for all the short periods together, and a few for each other period. Then each job that could move takes time in proportion to its own period. That's usually a small part of a search, but about one and a half searches if the job has an offset that would help. A plan also adds up the load of the jobs that permit just one offset, once.
+  - For a thousand jobs over a week, ten steps usually take about 5 seconds, or 10 to 30 if they're all weekly. At worst, each step takes about twice as long as adding the jobs to that cycle one at a time.
+  - For a thousand jobs that repeat within the hour and one that runs every 90 days, ten steps take 2 to 5 seconds.
+- **Finding collisions** looks at every pair of jobs. At worst a pair goes twice through the longer of its `:one_of` lists and sorts the shorter, whichever job is listed first. Most pairs that can stay apart are settled much sooner. A thousand jobs that each list 3,000 offsets take under a second if they're easily kept apart, and about 90 seconds if they all collide.
+- **Memory.** A schedule keeps 8 bytes for each tick of the cycle. A search briefly needs up to about 50 more for each tick of the job's period, and a batch of frequent jobs up to about 6 more for each tick of the cycle. Planning briefly needs a copy of the schedule, and up to about 70 more bytes for each tick of the cycle.
 
 ## What's proved
 These hold after any additions, moves, removals and updates. They go by the jobs that remain, as they're now described.
@@ -137,7 +148,7 @@ These hold after any additions, moves, removals and updates. They go by the jobs
 - A pair is reported as a collision just when no permitted offsets keep the two apart. Each such pair of your list is reported once, in the list's order, even if names repeat.
 
 ## Where the proofs stop
-- They don't limit time or memory. With a high `max_cycle`, a long cycle can use up a machine's memory and end your program. One job with a period of 100,000,000 ticks needs about 5 GB.
+- They don't limit time or memory. With a high `max_cycle`, a long cycle can use up a machine's memory and end your program. One job with a period of 100,000,000 ticks needs about 5 GB, or 0.8 GB if it permits just one offset.
 - A `max_cycle` outside its range is checked at run time in your own code, and panics there. For a number from outside, use `stagger.CycleLimit.of(n)`, which gives none instead.
 - A job's offset is only proved best at the moment when it's added. It may not be after any later change, and a whole batch or a plan needn't reach the lowest possible peak.
 - If several flaws or reasons are true at once, they don't say which one you get. If a name repeats in a batch, the reason can depend on the order of your list.
@@ -149,7 +160,10 @@ These hold after any additions, moves, removals and updates. They go by the jobs
 - That the package copes with a cycle of 10,000,000 ticks, 60,000 jobs and lists of 500,000 offsets.
 - That putting a batch in order takes about one pass through its `:one_of` lists.
 - That adding jobs only allocates for the cycle and the new jobs, and a refusal only for the jobs that were offered.
-- That a move allocates next to nothing, and that moving jobs or planning ten moves takes about as long as adding them.
+- That a move allocates next to nothing, and that over a week, moving jobs or planning ten moves takes about as long as adding them.
+- That with a rare job among frequent ones, a batch or a step of a plan costs just a few searches of the cycle.
+- That a job with one permitted offset allocates nothing for a search, and that a plan takes no more steps once such jobs reach the peak. That stopping there changes no plan is proved.
+- That checking a pair for a collision allocates only for its shorter list, and is quick in either order.
 - That updating a thousand weekly jobs takes less than twice as long as adding them, and that a refused update allocates next to nothing.
 - That a program which says `must not panic` can add the package and make every call.
 

@@ -35,7 +35,7 @@ data Choices { firsts: [Int], spread: Int }
 
 // The result borrows the job's list. A job that has none borrows `lone`, its `first_written`.
 fn choices_of(job: Job, lone: [Int]) -> Choices {
-  proved require lone == [first_written(job)]
+  require lone.size == 1, lone[0] == first_written(job)
   claim describes(result, job)
 
   match job.offsets {

@@ -4,7 +4,7 @@
 
 part proofs/fold
 
-import ./job { Job, Load, load_is_steady_plus_burst }
+import ./job { Job, Load, largest_load, load_is_steady_plus_burst }
 import ./modular { phase_of }
 import ./profile {
   Profile, Score, are_highs_by_phase, are_totals_by_phase, next_phase, occurs_in_phase, phase_total,
@@ -150,9 +150,7 @@ fn Fold.search(self, job: Job) -> Int {
 
 internal fn Fold.add(edit self, job: Job, offset: Int) {
   require @period() % job.period == 0, 0 <= offset < job.period
-  proved require every tick, load in @loads {
-    load + job.exact_load(offset, tick) <= Int.max_value()
-  }
+  proved require every tick, load in @loads { load + job.exact_load(offset, tick) <= largest_load }
 
   claim @period() == (old self).period() and @loads.size == old @loads.size
   claim every tick, load in @loads { load == (old @loads)[tick] + job.exact_load(offset, tick) }
@@ -175,7 +173,7 @@ internal fn Fold.remove(edit self, job: Job, offset: Int) {
 fn Fold.raise(edit self, job: Job, offset: Int, between: Int, during: Int) {
   require @period() % job.period == 0, 0 <= offset < job.period
   proved require every tick, load in @loads {
-    0 <= load + rise_at(job, offset, between, during, tick) <= Int.max_value()
+    0 <= load + rise_at(job, offset, between, during, tick) <= largest_load
   }
 
   claim @period() == (old self).period() and @loads.size == old @loads.size

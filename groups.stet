@@ -27,7 +27,9 @@ fn first_group(periods: [Ticks], whole: CycleLimit) -> Group {
 // Adds the jobs in order, just as `add` would. They all repeat after `cycle`, which divides the
 // schedule's, so they're placed on a fold and only then go into the whole profile.
 fn Schedule.add_group(edit self, take group: List<Job>, cycle: Ticks) {
-  proved require @accepts_all(group), cycle <= @cycle(), @cycle() % cycle == 0
+  require cycle <= @cycle(), @cycle() % cycle == 0
+  proved require @has_names_for(group)
+  proved require @profile.total_height + group.sum(job => job.exact_height()) <= jobs.largest_load
   proved require every job in group { cycle % job.period == 0 }
   claim has_added(old self, self, old group)
   claim are_best_after((old @placements).size, @placements)
@@ -35,6 +37,7 @@ fn Schedule.add_group(edit self, take group: List<Job>, cycle: Ticks) {
   spec before = self
   spec queue = group
   earlier = @placements.size
+  proof group_has_cycle(self, group, cycle)
   proof profile_has_loads(self)
   var fold = Fold(@profile, cycle)
   for done, job in take group {
@@ -52,8 +55,14 @@ fn Schedule.add_group(edit self, take group: List<Job>, cycle: Ticks) {
     proof next_of_group_fits(before, @placements, queue, done, cycle, offset)
     proof best_extends(earlier, @placements, before.cycle(), job, offset)
     fold.add(job, offset)
+
+    // These steps keep the proof quick.
+    spec grown = @placements + [Placement { job, offset }]
+    proof has_loads_with(@placements, Placement { job, offset }, before.cycle(), fold.loads)
+    prove has_placed(before.placements, grown, queue[..done + 1])
     @positions[job.name] = @placements.size
     @placements.push(Placement { job, offset })
+    prove @placements == grown
   }
 
   proof group_fits(before, @placements, queue, cycle)
@@ -63,8 +72,8 @@ fn Schedule.add_group(edit self, take group: List<Job>, cycle: Ticks) {
 // Returns the load of just these jobs, over a cycle after which they all repeat.
 fn profile_of(placements: [Placement], cycle: Ticks) -> Profile {
   proved require repeat_after(placements, cycle)
-  proved require every placed in placements { placed.job.permits(placed.offset) }
-  proved require placements.sum(placed => placed.job.exact_height()) <= Int.max_value()
+  proved require every placed in placements { 0 <= placed.offset < placed.job.period }
+  proved require placements.sum(placed => placed.job.exact_height()) <= jobs.largest_load
   claim result.cycle() == cycle
   claim result.total_height == placements.sum(placed => placed.job.exact_height())
   claim every tick: Int { result.load_at(tick) == combined_load(placements, tick) }

@@ -5,6 +5,10 @@ import ./modular { lap_of, phase_of }
 pub type Ticks = Int where it >= 1
 pub type Load = Int where it >= 0
 
+// A `proved require` names this, and calls no ordinary function, so that a caller that must not
+// panic can rely on it. test/caller.sh checks that.
+internal const largest_load = Int.max_value()
+
 // The offsets that a job may be given. Each is from 0 up to, but not including, its period.
 pub type Offsets =
   | anywhere

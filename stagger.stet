@@ -322,7 +322,11 @@ pub fn Schedule.add_all(edit self, batch: [Job]) -> List<Int> fails Refusal {
     if count == 1 {
       _ = @add(batch[order[done]])
     } else {
-      @add_group(order[done..done + count].map(index => batch[index]), group.cycle)
+      together = List.filled_by(count, at => batch[order[done + at]])
+
+      // These are the jobs that were just shown to be accepted.
+      prove together == queue[done..done + count]
+      @add_group(together, group.cycle)
     }
 
     done += count

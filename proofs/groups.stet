@@ -2,6 +2,14 @@
 
 part of stagger
 
+proof fn group_has_cycle(schedule: Schedule, group: [Job], cycle: Int) {
+  require cycle >= 1, schedule.cycle() % cycle == 0, every job in group { cycle % job.period == 0 }
+  claim schedule.has_cycle_for(group)
+
+  prove repeat_after(schedule.placements, schedule.cycle())
+  prove every job in group { schedule.cycle() % job.period == 0 }
+}
+
 proof fn group_keeps_cycle(schedule: Schedule, grown: [Placement], added: [Job], cycle: Int) {
   require has_placed(schedule.placements, grown, added)
   require cycle >= 1, schedule.cycle() % cycle == 0, every job in added { cycle % job.period == 0 }
@@ -44,6 +52,15 @@ proof fn next_of_group_fits(
 
   heights_add_up(schedule, grown, group[..at])
   fewer_jobs_are_accepted(schedule, group, at + 1)
+}
+
+proof fn has_loads_with(placements: [Placement], placed: Placement, cycle: Int, loads: [Int]) {
+  require loads.size == cycle
+  require every tick, load in loads {
+    load == loads_of(placements, cycle)[tick] + placed.job.exact_load(placed.offset, tick)
+  }
+
+  claim loads == loads_of(placements + [placed], cycle)
 }
 
 proof fn best_extends(earlier: Int, placements: [Placement], cycle: Int, job: Job, offset: Int) {

@@ -218,7 +218,6 @@ pub fn Schedule.add(edit self, take job: Job) -> Int fails Refusal {
   proof best_gives_lowest_peak(@placements, cycle, job, offset)
   spec grown = @placements + [Placement { job, offset }]
   prove is_cycle_of(grown, cycle)
-  prove grown[..grown.size - 1] == @placements
   @profile.add(job, offset)
   @positions[job.name] = @placements.size
   proof distinct_push(@placements, Placement { job, offset }, placed => placed.job.name)

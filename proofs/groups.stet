@@ -5,9 +5,6 @@ part of stagger
 proof fn group_has_cycle(schedule: Schedule, group: [Job], cycle: Int) {
   require cycle >= 1, schedule.cycle() % cycle == 0, every job in group { cycle % job.period == 0 }
   claim schedule.has_cycle_for(group)
-
-  prove repeat_after(schedule.placements, schedule.cycle())
-  prove every job in group { schedule.cycle() % job.period == 0 }
 }
 
 proof fn group_keeps_cycle(schedule: Schedule, grown: [Placement], added: [Job], cycle: Int) {

@@ -220,3 +220,41 @@ test "a group ends before it would cost more than a pass over the whole cycle" {
   expect first_group([4, 6, each(7, 60, 240, 480), 4], 240) == Group { size: 2, cycle: 12 }
   expect first_group([60, 4], 240) == Group { size: 0, cycle: 1 }
 }
+
+test "a rare job can come between frequent ones of every sort" {
+  var schedule = Schedule.new()
+  offsets = schedule.add_all([
+    Job("rare", 240, 10, 5, :between(230, 10)),
+    Job("long", 6, 8, 4),
+    Job("wrap", 12, 3, 3, :between(10, 1)),
+    Job("pin", 4, 1, 1, :fixed(2)),
+    Job("flat", 3, 3, 2, :one_of([2, 1])),
+    Job("light", 12, 2, 1),
+  ])
+
+  expect offsets == [8, 0, 1, 2, 1, 4]
+  expect schedule.placements.map(placed => placed.job.name)
+    == ["pin", "long", "rare", "wrap", "flat", "light"]
+
+  peak = schedule.peak()
+  expect peak.load == 18 and peak.tick == 13
+  expect peak.jobs.map(share => "{share.name} {share.load}")
+    == ["long 8", "rare 5", "wrap 3", "flat 2"]
+
+  schedule.remove("rare")
+  expect schedule.cycle() == 12 and schedule.peak().load == 13 and schedule.peak().tick == 1
+}
+
+test "a job that could be refused for several reasons gets the first, alone or in a batch" {
+  var schedule = Schedule.new(max_cycle: 10)
+  _ = schedule.add(Job("a", 4, 1, load: Int.max_value()))
+  (job, reason) = each(
+    (Job("a", 7, 1), Reason.duplicate_name),
+    (Job("b", 7, 1), Reason.cycle_too_long(10)),
+    (Job("b", 2, 1), Reason.total_load_too_large),
+  )
+
+  refusal = Refusal { name: job.name, reason }
+  expect schedule.add(job) fails refusal
+  expect schedule.add_all([job]) fails refusal
+}

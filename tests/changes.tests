@@ -100,3 +100,18 @@ test "a refused change's message names the job and the reason" {
   refusal = ChangeRefusal { name: "sync", reason }
   expect "{refusal}" == `can't change job "sync": ` + words
 }
+
+test "the empty name works in every call" {
+  var schedule = Schedule.new()
+  expect schedule.add_all([Job("", 6, 2, 3), Job("b", 6, 2, 3)]) == [0, 2]
+
+  schedule.move("", 2)
+  expect schedule.offset_of("") == 2 and schedule.peak().load == 6 and schedule.peak().tick == 2
+
+  schedule.update(Job("", 12, 1, 5))
+  expect schedule.cycle() == 12 and schedule.peak().load == 8 and schedule.peak().tick == 2
+
+  schedule.remove("")
+  expect places(schedule) == ["b at 2"] and schedule.cycle() == 6
+  expect schedule.peak() == Peak { load: 3, tick: 2, jobs: [Share { name: "b", load: 3 }] }
+}

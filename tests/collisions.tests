@@ -1,4 +1,4 @@
-import stagger { Collision, Job, Offsets, unavoidable_collisions }
+import stagger { Collision, Job, Offsets, Peak, Refusal, Schedule, Share, unavoidable_collisions }
 import ./plain { DrawnJobs, highest, named, permitted, with_runs }
 
 // Tries every pair of offsets, over a time in which both jobs repeat.
@@ -83,4 +83,26 @@ test "every pair of small jobs is judged as their runs play out" {
       expect unavoidable_collisions([a, b]).is_empty() != always_meet(a, b)
     }
   }
+}
+
+test "a job with no load still collides, though the peak doesn't name it" {
+  jobs = [Job("idle", 7, 1, load: 0), Job("sync", 60, 1, load: 2)]
+  expect unavoidable_collisions(jobs)
+    == [Collision { first: "idle", second: "sync", shared_factor: 1 }]
+
+  var schedule = Schedule.new()
+  expect schedule.add_all(jobs) == [0, 0] and schedule.cycle() == 420
+  expect schedule.peak() == Peak { load: 2, tick: 0, jobs: [Share { name: "sync", load: 2 }] }
+}
+
+test "collisions are found for jobs whose cycle is refused" {
+  month = Job("month", 2_592_000, 50_000)
+  week = Job("week", 604_800, 36_400)
+  var schedule = Schedule.new()
+  refusal = Refusal { name: "month", reason: :cycle_too_long(10_000_000) }
+  expect schedule.add_all([month, week]) fails refusal
+
+  expect unavoidable_collisions([month, week]).is_empty()
+  expect unavoidable_collisions([month, Job("week", 604_800, 36_401)])
+    == [Collision { first: "month", second: "week", shared_factor: 86_400 }]
 }

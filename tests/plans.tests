@@ -1,5 +1,5 @@
 // Planning moves.
-import stagger { Job, Move, Offsets, Schedule }
+import stagger { Job, Move, Offsets, Peak, Schedule, Share }
 
 fn move(name: Str, from: Int, to: Int, peak: Int) -> Move { Move { name, from, to, peak } }
 
@@ -98,4 +98,37 @@ test "a running fleet can be brought in and improved, unless it's restored as fi
   _ = schedule.add_all([Job("backup", 60, 20, 5, backup), Job("billing", 60, 10, 4, billing)])
   for (name, offset) in [("backup", 0), ("billing", 5)] { schedule.move(name, offset) }
   expect schedule.plan_moves(5) == plan
+}
+
+test "a job can move twice in one plan" {
+  var schedule = Schedule.new()
+  batch = [Job("a", 4, 3, 1), Job("b", 4, 3, 1), Job("c", 12, 2, 4), Job("d", 12, 1, 4)]
+  _ = schedule.add_all(batch)
+  for job in batch { schedule.move(job.name, 0) }
+  expect schedule.peak().load == 10
+
+  moves = [move("c", 0, 2, 6), move("a", 0, 1, 6), move("c", 2, 3, 5)]
+  expect schedule.plan_moves(10) == moves
+  expect schedule.plan_moves(2) == moves[..1]
+}
+
+test "pinned jobs can hold the peak late in the cycle" {
+  var schedule = Schedule.new()
+  offsets = schedule.add_all([
+    Job("p", 4, 1, 3, :fixed(3)),
+    Job("q", 5, 1, 3, :one_of([4, 4])),
+    Job("x", 20, 1, 2),
+    Job("y", 20, 1, 2),
+  ])
+
+  expect offsets == [3, 4, 0, 1]
+  for name in ["x", "y"] { schedule.move(name, 19) }
+  expect schedule.peak().load == 10 and schedule.peak().tick == 19
+
+  plan = schedule.plan_moves(1_000)
+  expect plan == [move("x", 19, 0, 8), move("y", 19, 1, 6)]
+  for step in plan { schedule.move(step.name, step.to) }
+  shares: List<Share> = [Share { name: "p", load: 3 }, Share { name: "q", load: 3 }]
+  expect schedule.peak() == Peak { load: 6, tick: 19, jobs: shares }
+  expect schedule.plan_moves(1_000).is_empty()
 }

@@ -15,6 +15,9 @@ part proofs/changes
 part proofs/groups
 part proofs/pinned
 part proofs/plans
+part specs/adding
+part specs/changes
+part specs/loads
 
 import ./collisions
 import ./fold as folds { Fold }
@@ -36,63 +39,6 @@ pub const default_max_cycle = 10_000_000
 pub type CycleLimit = Int where 1 <= it <= 1_000_000_000
 
 pub data Placement { job: Job, offset: Int }
-
-// The definition that the claims use for the load of several jobs at a tick.
-pub spec fn combined_load(placements: [Placement], tick: Int) -> Int {
-  placements.sum(placed => placed.job.exact_load(placed.offset, tick))
-}
-
-// Whether no permitted offset would give a lower peak with the earlier jobs. That is, the job's own
-// offset keeps the load within any limit that another would.
-pub spec fn gives_lowest_peak(earlier: [Placement], job: Job, offset: Int) -> Bool {
-  every other: Int {
-    every limit: Int {
-      if job.permits(other) and fits(earlier, job, other, limit) {
-        fits(earlier, job, offset, limit)
-      }
-    }
-  }
-}
-
-pub spec fn fits(earlier: [Placement], job: Job, offset: Int, limit: Int) -> Bool {
-  every tick: Int {
-    combined_load(earlier, tick) + job.exact_load(offset, tick) <= limit
-  }
-}
-
-// Whether all of these jobs repeat after this many ticks.
-pub spec fn repeat_after(placements: [Placement], ticks: Int) -> Bool {
-  every placed in placements { ticks % placed.job.period == 0 }
-}
-
-// Whether this is the least common multiple of the jobs' periods.
-pub spec fn is_cycle_of(placements: [Placement], cycle: Int) -> Bool {
-  cycle >= 1 and every ticks: Int { repeat_after(placements, ticks) == (ticks % cycle == 0) }
-}
-
-// Whether the last job has the offset that ranks best against the others, over their common cycle.
-pub spec fn ends_with_best(placements: [Placement]) -> Bool {
-  last = placements.last() else return false
-  any cycle: Int {
-    is_cycle_of(placements, cycle)
-      and ranking.is_best(loads_of(placements[..placements.size - 1], cycle), last.job, last.offset)
-  }
-}
-
-// Whether each job after the first `earlier` gave the lowest peak with the jobs before it, and also
-// met the lowest load, then the least in total, and then was the earliest.
-pub spec fn are_best_after(earlier: Int, placements: [Placement]) -> Bool {
-  every at, placed in placements {
-    if at >= earlier {
-      gives_lowest_peak(placements[..at], placed.job, placed.offset)
-        and ends_with_best(placements[..at + 1])
-    }
-  }
-}
-
-pub spec fn loads_of(placements: [Placement], cycle: Int) -> [Int] {
-  range_list(0, cycle).map(tick => combined_load(placements, tick))
-}
 
 // The highest combined load, the first tick from 0 that has it, and the jobs that make it up there,
 // in the order that they were placed.
@@ -245,40 +191,6 @@ fn admit(
   common
 }
 
-pub spec fn Schedule.accepts(self, job: Job) -> Bool { @accepts_all([job]) }
-
-// Jobs need names of their own, a common cycle within the limit, and loads that can be added up.
-pub spec fn Schedule.accepts_all(self, batch: [Job]) -> Bool {
-  @has_names_for(batch) and @has_cycle_for(batch) and @has_room_for(batch)
-}
-
-pub spec fn Schedule.has_names_for(self, batch: [Job]) -> Bool {
-  batch.all_distinct(job => job.name) and every job in batch {
-    every placed in @placements { placed.job.name != job.name }
-  }
-}
-
-pub spec fn Schedule.has_cycle_for(self, batch: [Job]) -> Bool {
-  any ticks in 1..=@max_cycle {
-    repeat_after(@placements, ticks) and every job in batch { ticks % job.period == 0 }
-  }
-}
-
-pub spec fn Schedule.has_room_for(self, batch: [Job]) -> Bool {
-  @placements.sum(placed => placed.job.exact_height()) + batch.sum(job => job.exact_height())
-    <= Int.max_value()
-}
-
-// Whether the refusal names this job, and gives a true reason why it can't join the jobs `ahead` of
-// it, which would all have gone in.
-pub spec fn Schedule.explains(self, refusal: Refusal, ahead: [Job], job: Job) -> Bool {
-  refusal.name == job.name and @accepts_all(ahead) and match refusal.reason {
-    :duplicate_name => not @has_names_for(ahead + [job])
-    :cycle_too_long(limit) => limit == @max_cycle and not @has_cycle_for(ahead + [job])
-    :total_load_too_large => not @has_room_for(ahead + [job])
-  }
-}
-
 // Adds the jobs that permit just one offset, and then the others, with the most demanding first in
 // each group. It returns their offsets in the order that they were listed. If one is refused, none
 // is added.
@@ -374,16 +286,6 @@ fn Schedule.admit_all(self, batch: [Job]) -> List<Int> fails Refusal {
 
   proof order_does_not_decide(self, batch, queue)
   order
-}
-
-pub spec fn is_queue_of(batch: [Job], queue: [Job]) -> Bool {
-  is_permutation(queue, batch) and queue.sorted((a, b) => a.has_priority_over(b))
-}
-
-pub spec fn Schedule.explains_batch(self, refusal: Refusal, batch: [Job]) -> Bool {
-  any queue: List<Job> {
-    is_queue_of(batch, queue) and any at, job in queue { @explains(refusal, queue[..at], job) }
-  }
 }
 
 // Returns the batch's indexes, in the order that its jobs are placed.
@@ -546,41 +448,6 @@ pub fn Schedule.update(edit self, take job: Job) fails UpdateRefusal {
   proof placements_decide_profile(before, self)
 }
 
-// The same offsets in the same order, and only the job with this one's name is replaced.
-pub spec fn with_update(placements: [Placement], job: Job) -> [Placement] {
-  placements.map(placed => if placed.job.name == job.name {
-    Placement { ..placed, job }
-  } else {
-    placed
-  })
-}
-
-// The job has to permit its present offset, and the jobs as they would be have to be within both
-// limits.
-pub spec fn Schedule.accepts_update(self, job: Job) -> Bool {
-  (any placed in @placements { placed.job.name == job.name and job.permits(placed.offset) })
-    and @has_cycle_for_update(job)
-    and @has_room_for_update(job)
-}
-
-pub spec fn Schedule.has_cycle_for_update(self, job: Job) -> Bool {
-  any ticks in 1..=@max_cycle { repeat_after(with_update(@placements, job), ticks) }
-}
-
-pub spec fn Schedule.has_room_for_update(self, job: Job) -> Bool {
-  with_update(@placements, job).sum(placed => placed.job.exact_height()) <= Int.max_value()
-}
-
-pub spec fn Schedule.explains_update(self, refusal: UpdateRefusal, job: Job) -> Bool {
-  refusal.name == job.name and match refusal.reason {
-    :unknown_name => not @has_job(job.name)
-    :offset_not_permitted(offset) => not job.permits(offset)
-      and any placed in @placements { placed.job.name == job.name and placed.offset == offset }
-    :cycle_too_long(limit) => limit == @max_cycle and not @has_cycle_for_update(job)
-    :total_load_too_large => not @has_room_for_update(job)
-  }
-}
-
 // Returns the cycle of all the jobs but the one at this position, given a common multiple.
 fn cycle_without(placements: [Placement], at: Int, multiple: CycleLimit) -> Int {
   require 0 <= at < placements.size
@@ -608,19 +475,6 @@ fn cycle_of(placements: [Placement], multiple: CycleLimit) -> Int {
   }
 
   cycle
-}
-
-pub spec fn Schedule.has_job(self, name: Str) -> Bool {
-  any placed in @placements { placed.job.name == name }
-}
-
-// The same jobs in the same order, and only the one with this name has another offset.
-pub spec fn with_move(placements: [Placement], name: Str, offset: Int) -> [Placement] {
-  placements.map(placed => if placed.job.name == name {
-    Placement { ..placed, offset }
-  } else {
-    placed
-  })
 }
 
 pub fn Schedule.offset_of(self, name: Str) -> Int? {
@@ -680,11 +534,6 @@ pub fn Schedule.peak(self) -> Peak {
   }
 
   Peak { load: @load_at(tick), tick, jobs: shares }
-}
-
-pub spec fn names_with_load(placements: [Placement], tick: Int) -> [Text] {
-  loaded = placements.filter(placed => placed.job.exact_load(placed.offset, tick) > 0)
-  loaded.map(placed => placed.job.name)
 }
 
 // Two jobs that will sometimes run together, whichever of their permitted offsets they get.

@@ -9,7 +9,7 @@ import ./modular { phase_of }
 import ./profile {
   Profile, Score, are_highs_by_phase, are_totals_by_phase, next_phase, occurs_in_phase, phase_total,
 }
-import ./ranking
+import ./specs/ranking
 
 // This covers every `max_cycle`, and lets a count of ticks be a u32.
 internal const longest_cycle = 1 << 30

@@ -4,7 +4,7 @@ part proofs/profile
 
 import ./job { Job, Load, load_is_steady_plus_burst }
 import ./modular { phase_of }
-import ./ranking
+import ./specs/ranking
 import ./windows
 
 internal type Profile {

@@ -7,7 +7,7 @@ import ./fold as folds { Fold, longest_cycle, phases_add_up, ticks_with }
 import ./job { Job, load_is_steady_plus_burst }
 import ./modular { phase_of }
 import ./profile { Score, burst_is_window, next_phase }
-import ./ranking
+import ./specs/ranking
 import ./windows
 
 // Whether moving the job from this offset to some permitted one would leave a score as good as the

@@ -18,13 +18,14 @@ part proofs/plans
 part specs/adding
 part specs/changes
 part specs/loads
+part specs/plans
 
 import ./collisions
 import ./fold as folds { Fold }
 import ./job as jobs
 import ./modular
 import ./profile { Profile, Score }
-import ./ranking
+import ./specs/ranking
 import ./screen
 
 pub type Job = jobs.Job

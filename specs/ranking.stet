@@ -1,7 +1,7 @@
 // The definitions that the claims use for how one offset ranks against another. `loads` is the load
 // that the other jobs make at each tick of the common cycle. Nothing here is built.
 
-import ./job { Job, most_runs }
+import ../job { Job, most_runs }
 
 // The permitted offset that meets the lowest load, then the least in total, and then is earliest.
 pub spec fn is_best(loads: [Int], job: Job, offset: Int) -> Bool {

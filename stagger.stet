@@ -9,6 +9,7 @@ must terminate
 
 part groups
 part planning
+part refusals
 part proofs/adding
 part proofs/batches
 part proofs/changes
@@ -45,70 +46,6 @@ pub data Placement { job: Job, offset: Int }
 // in the order that they were placed.
 pub data Peak { load: Int, tick: Int, jobs: List<Share> }
 pub data Share { name: Text, load: Int }
-
-// Says why the job with this name couldn't be added.
-pub data Refusal { name: Text, reason: Reason }
-
-pub type Reason =
-  | duplicate_name
-  // This holds the schedule's `max_cycle`.
-  | cycle_too_long(Int)
-  | total_load_too_large
-
-Refusal is Shown {
-  fn text(self) -> Text {
-    problem = match @reason {
-      :duplicate_name => "another job has that name"
-      :cycle_too_long(limit) => "the common cycle would be longer than max_cycle, {limit} ticks"
-      :total_load_too_large => "the loads of all the jobs wouldn't fit in an Int together"
-    }
-
-    "can't add job \"{@name}\": {problem}"
-  }
-}
-
-// Says why the job with this name couldn't be moved or removed.
-pub data ChangeRefusal { name: Text, reason: ChangeReason }
-
-pub type ChangeReason =
-  | unknown_name
-  // This holds the offset that was asked for.
-  | offset_not_permitted(Int)
-
-ChangeRefusal is Shown {
-  fn text(self) -> Text {
-    problem = match @reason {
-      :unknown_name => "no job has that name"
-      :offset_not_permitted(offset) => "it doesn't permit offset {offset}"
-    }
-
-    "can't change job \"{@name}\": {problem}"
-  }
-}
-
-// Says why the job with this name couldn't be updated.
-pub data UpdateRefusal { name: Text, reason: UpdateReason }
-
-pub type UpdateReason =
-  | unknown_name
-  // This holds the job's present offset.
-  | offset_not_permitted(Int)
-  // This holds the schedule's `max_cycle`.
-  | cycle_too_long(Int)
-  | total_load_too_large
-
-UpdateRefusal is Shown {
-  fn text(self) -> Text {
-    problem = match @reason {
-      :unknown_name => "no job has that name"
-      :offset_not_permitted(offset) => "it would no longer permit its present offset, {offset}"
-      :cycle_too_long(limit) => "the common cycle would be longer than max_cycle, {limit} ticks"
-      :total_load_too_large => "the loads of all the jobs wouldn't fit in an Int together"
-    }
-
-    "can't update job \"{@name}\": {problem}"
-  }
-}
 
 pub type Schedule {
   pub readonly max_cycle: CycleLimit,

@@ -1,32 +1,47 @@
-// Decides whether two jobs can be kept apart, without looking at their common cycle.
+// Finds the pairs of jobs that can't be kept apart, without a schedule or their common cycle.
 //
 // Over time, the gaps between two jobs' starts take every value that equals the gap between their
 // offsets, modulo the greatest common factor of their periods. So the jobs stay apart just when
 // their runs don't overlap on a ring of that many ticks.
 
-part proofs/collisions
+part of stagger
 
-import ./job { Job }
-import ./modular { lap_of, phase_of }
+// Two jobs that will sometimes run together, whichever of their permitted offsets they get.
+// `shared_factor` is the greatest common factor of their periods. To stay apart, both of their runs
+// would have to fit side by side in that many ticks.
+pub data Collision { first: Text, second: Text, shared_factor: Int }
 
-// Whether some permitted offsets keep the two jobs from ever running at the same tick.
-pub spec fn are_separable(a: Job, b: Job) -> Bool {
-  any a_offset in 0..a.period {
-    any b_offset in 0..b.period {
-      a.permits(a_offset) and b.permits(b_offset) and never_meet(a, a_offset, b, b_offset)
+// Returns every such pair once, in the order that the jobs are listed. It doesn't examine their
+// cycle, so that may be of any length. Jobs that share a name are still judged as separate jobs.
+pub fn unavoidable_collisions(batch: [Job]) -> List<Collision> {
+  claim result == collisions_of_first(batch.size, batch)
+
+  claim every pair in result {
+    any j in 0..batch.size {
+      any i in 0..j {
+        is_about(pair, batch[i], batch[j]) and not are_separable(batch[i], batch[j])
+      }
     }
   }
-}
 
-// Unlike an Int, this has no limit. Two jobs may not meet until after 2^63 ticks.
-spec data Tick { at: Int }
+  claim every i in 0..batch.size {
+    every j in i + 1..batch.size { is_settled(result, batch[i], batch[j]) }
+  }
 
-spec fn never_meet(a: Job, a_offset: Int, b: Job, b_offset: Int) -> Bool {
-  every tick: Tick { not meet_at(a, a_offset, b, b_offset, tick) }
-}
+  var found = List<Collision>()
+  for index, first in batch {
+    for later in index + 1..batch.size {
+      invariant found
+        == collisions_of_first(index, batch) + collisions_with(first, batch[index + 1..later])
 
-spec fn meet_at(a: Job, a_offset: Int, b: Job, b_offset: Int, tick: Tick) -> Bool {
-  a.runs_at(a_offset, tick.at) > 0 and b.runs_at(b_offset, tick.at) > 0
+      second = batch[later]
+      if can_stay_apart(first, second) { continue }
+      factor = shared_factor(first, second)
+      found.push(Collision { first: first.name, second: second.name, shared_factor: factor })
+    }
+  }
+
+  found
 }
 
 // A job's permitted offsets are those from each of `firsts` to `spread` ticks after it, modulo its
@@ -54,9 +69,9 @@ fn first_written(job: Job) -> Int {
   }
 }
 
-internal fn shared_factor(a: Job, b: Job) -> Int { a.period.gcd(b.period) }
+fn shared_factor(a: Job, b: Job) -> Int { a.period.gcd(b.period) }
 
-internal fn can_stay_apart(a: Job, b: Job) -> Bool {
+fn can_stay_apart(a: Job, b: Job) -> Bool {
   claim result == are_separable(a, b)
 
   if i128(a.duration) + b.duration > shared_factor(a, b) {

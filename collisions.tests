@@ -1,5 +1,3 @@
-import ./job { Offsets }
-
 fn every_n(period: Int, duration: Int, offsets: Offsets = :anywhere) -> Job {
   Job("job", period, duration, offsets: offsets)
 }

@@ -7,27 +7,29 @@ pub module
 must not panic
 must terminate
 
+part collisions
 part groups
 part planning
 part refusals
 part proofs/adding
 part proofs/batches
 part proofs/changes
+part proofs/collisions
 part proofs/groups
 part proofs/pinned
 part proofs/plans
 part specs/adding
 part specs/changes
+part specs/collisions
 part specs/loads
 part specs/plans
 
-import ./collisions
 import ./fold as folds { Fold }
 import ./job as jobs
-import ./modular
+import ./modular { lap_of, phase_of }
 import ./profile { Profile, Score }
-import ./specs/ranking
 import ./screen
+import ./specs/ranking
 
 pub type Job = jobs.Job
 pub type Ticks = jobs.Ticks
@@ -472,69 +474,4 @@ pub fn Schedule.peak(self) -> Peak {
   }
 
   Peak { load: @load_at(tick), tick, jobs: shares }
-}
-
-// Two jobs that will sometimes run together, whichever of their permitted offsets they get.
-// `shared_factor` is the greatest common factor of their periods. To stay apart, both of their runs
-// would have to fit side by side in that many ticks.
-pub data Collision { first: Text, second: Text, shared_factor: Int }
-
-// Returns every such pair once, in the order that the jobs are listed. It doesn't examine their
-// cycle, so that may be of any length. Jobs that share a name are still judged as separate jobs.
-pub fn unavoidable_collisions(batch: [Job]) -> List<Collision> {
-  claim result == collisions_of_first(batch.size, batch)
-
-  claim every pair in result {
-    any j in 0..batch.size {
-      any i in 0..j {
-        is_about(pair, batch[i], batch[j]) and not collisions.are_separable(batch[i], batch[j])
-      }
-    }
-  }
-
-  claim every i in 0..batch.size {
-    every j in i + 1..batch.size { is_settled(result, batch[i], batch[j]) }
-  }
-
-  var found = List<Collision>()
-  for index, first in batch {
-    for later in index + 1..batch.size {
-      invariant found
-        == collisions_of_first(index, batch) + collisions_with(first, batch[index + 1..later])
-
-      second = batch[later]
-      if collisions.can_stay_apart(first, second) { continue }
-      shared_factor = collisions.shared_factor(first, second)
-      found.push(Collision { first: first.name, second: second.name, shared_factor })
-    }
-  }
-
-  found
-}
-
-// The collisions that each of the first `count` jobs has with those that are listed after it.
-pub spec fn collisions_of_first(count: Int, batch: [Job]) -> [Collision] {
-  require 0 <= count <= batch.size
-
-  if count == 0 { return [] }
-  collisions_of_first(count - 1, batch) + collisions_with(batch[count - 1], batch[count..])
-}
-
-pub spec fn collisions_with(first: Job, others: [Job]) -> [Collision] {
-  others.filter(second => not collisions.are_separable(first, second)).map(second => Collision {
-    first: first.name,
-    second: second.name,
-    shared_factor: first.period.gcd(second.period),
-  })
-}
-
-// Whether the two jobs can be kept apart, or else are reported.
-pub spec fn is_settled(found: [Collision], first: Job, second: Job) -> Bool {
-  collisions.are_separable(first, second) or any pair in found { is_about(pair, first, second) }
-}
-
-pub spec fn is_about(pair: Collision, first: Job, second: Job) -> Bool {
-  pair.first == first.name
-    and pair.second == second.name
-    and pair.shared_factor == first.period.gcd(second.period)
 }

@@ -1,6 +1,6 @@
 // Why a look at a ring as long as the shared factor settles whether two jobs ever meet.
 
-part of collisions
+part of stagger
 
 spec fn ring_of(a: Job, b: Job) -> Int {
   claim result >= 1 and a.period % result == 0 and b.period % result == 0

@@ -7,8 +7,9 @@ pub module
 must not panic
 must terminate
 
+part adding
+part batches
 part collisions
-part groups
 part planning
 part refusals
 part proofs/adding
@@ -79,165 +80,6 @@ pub fn Schedule.new(max_cycle: CycleLimit = default_max_cycle) -> Schedule {
   claim result.max_cycle == max_cycle and result.placements.is_empty()
 
   Schedule { max_cycle }
-}
-
-// Gives the job a permitted offset that makes the lowest peak with the jobs already placed, and
-// returns it.
-pub fn Schedule.add(edit self, take job: Job) -> Int fails Refusal {
-  claim if fails { identical(self, old self) }
-  claim if succeeds {
-    @placements == old @placements + [Placement { job: old job, offset: result }]
-  }
-
-  claim if succeeds { @offset_of((old job).name) == result }
-  claim if succeeds {
-    gives_lowest_peak(old @placements, old job, result) and ends_with_best(@placements)
-  }
-
-  claim succeeds == (old self).accepts(old job)
-  claim if fails Refusal(refusal) { (old self).explains(refusal, [], old job) }
-
-  cycle = admit(job, @positions.has(job.name), @cycle(), @profile.total_height, @max_cycle)
-  @profile.stretch_to(cycle)
-  offset = @profile.best_offset(job)
-  prove @profile.loads == loads_of(@placements, cycle)
-  proof best_gives_lowest_peak(@placements, cycle, job, offset)
-  spec grown = @placements + [Placement { job, offset }]
-  prove is_cycle_of(grown, cycle)
-  @profile.add(job, offset)
-  @positions[job.name] = @placements.size
-  proof distinct_push(@placements, Placement { job, offset }, placed => placed.job.name)
-  @placements.push(Placement { job, offset })
-  offset
-}
-
-// Decides whether a job can join others that have this cycle and total height. It returns the cycle
-// that they would all have.
-fn admit(
-  job: Job,
-  is_name_taken: Bool,
-  cycle: Ticks,
-  total_height: Load,
-  max_cycle: CycleLimit,
-) -> Ticks fails Refusal {
-  name = job.name
-  if is_name_taken { fail Refusal { name, reason: :duplicate_name } }
-  common = common_cycle(cycle, job.period, max_cycle)
-    else fail Refusal { name, reason: :cycle_too_long(max_cycle) }
-  if job.height() > Int.max_value() - total_height {
-    fail Refusal { name, reason: :total_load_too_large }
-  }
-
-  common
-}
-
-// Adds the jobs that permit just one offset, and then the others, with the most demanding first in
-// each group. It returns their offsets in the order that they were listed. If one is refused, none
-// is added.
-pub fn Schedule.add_all(edit self, batch: [Job]) -> List<Int> fails Refusal {
-  claim if fails { identical(self, old self) }
-  claim if succeeds {
-    result.size == batch.size and @placements.size == old @placements.size + batch.size
-  }
-
-  claim if succeeds {
-    every index, job in batch { @placements.has(Placement { job, offset: result[index] }) }
-  }
-
-  claim if succeeds { are_best_after((old @placements).size, @placements) }
-
-  // It's refused just when it has to be, and the refusal is about the first job that can't go in.
-  claim succeeds == (old self).accepts_all(batch)
-  claim if fails Refusal(refusal) { (old self).explains_batch(refusal, batch) }
-
-  // What's added is the batch, and each job goes in before all those that it has priority over.
-  claim if succeeds {
-    is_queue_of(batch, @placements[(old @placements).size..].map(placed => placed.job))
-  }
-
-  // Placing is the costly part and can't be undone, so any refusal has to come before it.
-  order = @admit_all(batch)
-  spec queue = order.map(index => batch[index])
-  spec before = self
-  periods = order.map(index => batch[index].period)
-  earlier = @placements.size
-  var done = 0
-  while done < order.size {
-    // The queue has gone in up to here, so the schedule accepts the next jobs, as `admit_all` did.
-    invariant 0 <= done <= order.size and has_added(before, self, queue[..done])
-    decreases order.size - done
-
-    group = first_group(periods[done..], @cycle())
-    count = max(group.size, 1)
-    proof next_jobs_are_accepted(before, self, batch, queue, done, count)
-    if count == 1 {
-      _ = @add(batch[order[done]])
-    } else {
-      together = List.filled_by(count, at => batch[order[done + at]])
-
-      // These are the jobs that were just shown to be accepted.
-      prove together == queue[done..done + count]
-      @add_group(together, group.cycle)
-    }
-
-    done += count
-  }
-
-  prove @placements[earlier..].map(placed => placed.job) == queue
-  var offsets = List.filled(batch.size, 0)
-  for at, index in order {
-    invariant every seen in 0..at { offsets[order[seen]] == @placements[earlier + seen].offset }
-
-    offsets[index] = @placements[earlier + at].offset
-  }
-
-  offsets
-}
-
-// Returns the batch's indexes in the order of placing, or fails for the first job that couldn't
-// join those before it.
-fn Schedule.admit_all(self, batch: [Job]) -> List<Int> fails Refusal {
-  claim succeeds == @accepts_all(batch)
-  claim if fails Refusal(refusal) { @explains_batch(refusal, batch) }
-  claim if succeeds { result == placing_order(batch) }
-
-  order = placing_order(batch)
-  spec queue = order.map(index => batch[index])
-  var names = Set<Text>(), cycle: Ticks = @cycle(), total_height: Load = @profile.total_height
-  for done, index in order {
-    invariant @accepts_all(queue[..done])
-      and sums_up(self, queue[..done], names, cycle, total_height)
-
-    job = batch[index]
-    is_name_taken = @positions.has(job.name) or names.has(job.name)
-    proof summary_decides(self, queue[..done], names, cycle, total_height, job)
-    prove queue[..done + 1] == queue[..done] + [job]
-    cycle = admit(job, is_name_taken, cycle, total_height, @max_cycle) catch refusal {
-      proof refusal_holds_for_batch(self, batch, queue, done, refusal)
-      fail refusal
-    }
-
-    prove repeat_after(@placements, cycle)
-      and every one in queue[..done + 1] { cycle % one.period == 0 }
-    prove @has_cycle_for(queue[..done + 1])
-    total_height += job.height()
-    names.add(job.name)
-  }
-
-  proof order_does_not_decide(self, batch, queue)
-  order
-}
-
-// Returns the batch's indexes, in the order that its jobs are placed.
-fn placing_order(batch: [Job]) -> List<Int> {
-  claim result.size == batch.size and every index in result { 0 <= index < batch.size }
-  claim result.all_distinct(index => index) and every index in 0..batch.size { result.has(index) }
-  claim is_queue_of(batch, result.map(index => batch[index]))
-
-  waiting = batch.map(job => jobs.Waiting(job))
-  order = waiting.sorted_indexes((a, b) => a.goes_before(b))
-  proof indexes_permute_batch(batch, order)
-  order
 }
 
 // Returns the least common multiple, or none if it's over the limit.
@@ -474,4 +316,20 @@ pub fn Schedule.peak(self) -> Peak {
   }
 
   Peak { load: @load_at(tick), tick, jobs: shares }
+}
+
+// Returns the load of just these jobs, over a cycle after which they all repeat.
+fn profile_of(placements: [Placement], cycle: Ticks) -> Profile {
+  proved require repeat_after(placements, cycle)
+  proved require every placed in placements { 0 <= placed.offset < placed.job.period }
+  proved require placements.sum(placed => placed.job.exact_height()) <= jobs.largest_load
+  claim result.cycle() == cycle
+  claim result.total_height == placements.sum(placed => placed.job.exact_height())
+  claim every tick: Int { result.load_at(tick) == combined_load(placements, tick) }
+
+  var profile = Profile.new()
+  profile.stretch_to(cycle)
+  for placed in placements { profile.add(placed.job, placed.offset) }
+
+  profile
 }

@@ -45,9 +45,12 @@ fn admit(
   if is_name_taken { fail Refusal { name, reason: :duplicate_name } }
   common = common_cycle(cycle, job.period, max_cycle)
     else fail Refusal { name, reason: :cycle_too_long(max_cycle) }
-  if job.height() > Int.max_value() - total_height {
-    fail Refusal { name, reason: :total_load_too_large }
-  }
+  if not load_fits(job, total_height) { fail Refusal { name, reason: :total_load_too_large } }
 
   common
+}
+
+// Whether the loads would still fit in an Int if the job joined others with this total height.
+fn load_fits(job: Job, total_height: Load) -> Bool {
+  job.height() <= Int.max_value() - total_height
 }

@@ -48,7 +48,8 @@ pub fn Schedule.remove(edit self, name: Str) fails ChangeRefusal {
   proof profile_includes_job(self, at)
   spec before = @placements
   prove repeat_after(before, @profile.cycle())
-  removed = @placements.remove(at)
+  take_load_out(edit @profile, @placements, at, cycle_without(@placements, at, @profile.cycle()))
+  @placements.remove(at)
   prove @placements == before.without(at)
   proof distinct_without(before, at, placed => placed.job.name)
   proof sum_without(before, at, placed => placed.job.exact_height())
@@ -56,16 +57,6 @@ pub fn Schedule.remove(edit self, name: Str) fails ChangeRefusal {
   for _, edit position in @positions {
     if position > at { position -= 1 }
   }
-
-  @profile.remove(removed.job, removed.offset)
-  prove every tick: Int { @profile.load_at(tick) == combined_load(@placements, tick) }
-  prove repeat_after(@placements, @profile.cycle())
-  cycle = cycle_of(@placements, @profile.cycle())
-  prove every tick, load in @profile.loads { load == @profile.loads[tick % cycle] } by {
-    load_repeats(@placements, cycle, tick)
-  }
-
-  @profile.shrink_to(cycle)
 }
 
 // Puts this job in the place of the one with its name, at the same offset and position, even if
@@ -101,29 +92,48 @@ pub fn Schedule.update(edit self, take job: Job) fails UpdateRefusal {
   proof profile_includes_job(self, at)
   proof update_changes_one_job(self, at, job)
   spec before = self
-  spec others = @placements.without(at)
   spec updated = with_update(@placements, job)
   prove repeat_after(@placements, @profile.cycle())
   others_cycle = cycle_without(@placements, at, @profile.cycle())
   cycle = common_cycle(others_cycle, job.period, @max_cycle)
     else fail UpdateRefusal { name, reason: :cycle_too_long(@max_cycle) }
-  if job.height() > Int.max_value() - (@profile.total_height - former.height()) {
+  if not load_fits(job, @profile.total_height - former.height()) {
     fail UpdateRefusal { name, reason: :total_load_too_large }
   }
 
   // It shrinks first, since a cycle that suited both descriptions could be over the limit.
-  @profile.remove(former, offset)
-  prove every tick: Int { @profile.load_at(tick) == combined_load(others, tick) }
-  prove repeat_after(others, @profile.cycle()) and repeat_after(others, others_cycle)
-  prove every tick, load in @profile.loads { load == @profile.loads[tick % others_cycle] } by {
-    load_repeats(others, others_cycle, tick)
-  }
-
+  take_load_out(edit @profile, @placements, at, others_cycle)
   prove is_cycle_of(updated, cycle) and repeat_after(updated, cycle)
-  @profile.shrink_to(others_cycle)
   @profile.stretch_to(cycle)
   @profile.add(job, offset)
   @placements[at].job = job
   prove @placements == updated
   proof placements_decide_profile(before, self)
+}
+
+// Takes the load of the job at this position out of a schedule's profile, and shrinks the profile
+// to the cycle of the other jobs.
+fn take_load_out(edit profile: Profile, placements: [Placement], at: Int, others_cycle: Int) {
+  require 0 <= at < placements.size
+
+  spec others = placements.without(at)
+  proved require 0 <= placements[at].offset < placements[at].job.period
+  proved require profile.includes(placements[at].job, placements[at].offset)
+  proved require repeat_after(placements, profile.loads.size), is_cycle_of(others, others_cycle)
+  proved require every tick: Int {
+    profile.loads[phase_of(tick, profile.loads.size)] == combined_load(placements, tick)
+  }
+
+  claim profile.cycle() == others_cycle
+  claim profile.total_height == old profile.total_height - placements[at].job.exact_height()
+  claim every tick: Int { profile.load_at(tick) == combined_load(others, tick) }
+
+  profile.remove(placements[at].job, placements[at].offset)
+  prove every tick: Int { profile.load_at(tick) == combined_load(others, tick) }
+  prove repeat_after(others, profile.cycle()) and repeat_after(others, others_cycle)
+  prove every tick, load in profile.loads { load == profile.loads[tick % others_cycle] } by {
+    load_repeats(others, others_cycle, tick)
+  }
+
+  profile.shrink_to(others_cycle)
 }

@@ -4,9 +4,9 @@
 
 part of stagger
 
-// Adds the jobs that permit just one offset, and then the others, with the most demanding first in
-// each group. It returns their offsets in the order that they were listed. If one is refused, none
-// is added.
+// Adds the pinned jobs, which permit just one offset, and then the others. Among each, the most
+// demanding go first. It returns their offsets in the order that they were listed. If one is
+// refused, none is added.
 pub fn Schedule.add_all(edit self, batch: [Job]) -> List<Int> fails Refusal {
   claim if fails { identical(self, old self) }
   claim if succeeds {

@@ -16,7 +16,7 @@ pub type Offsets =
   // the end of the period, as the hours from 22 to 2 do.
   | between(Int, Int)
   | one_of(List<Int>)
-  // The job already has this place.
+  // Just this one, for a job that's already running there.
   | fixed(Int)
 
 // A job with offset `o` starts a run at every tick `o + n * period`. Each run makes `load` for
@@ -249,11 +249,12 @@ internal fn Job.load_at(self, offset: Int, tick: Int) -> Load {
   @steady_load() + if since_start < @burst_length() { @load } else { 0 }
 }
 
-// Whether the job permits more than one offset. It may go through the whole of a list.
-internal fn Job.has_choice(self) -> Bool {
-  claim result == not @has_one_place()
+// A job is pinned if it permits just one offset, whether that's written as `:fixed` or in another
+// way. This may go through the whole of a list.
+internal fn Job.is_pinned(self) -> Bool {
+  claim result == @has_one_place()
 
-  // Where there's a choice, these are two offsets that show it.
+  // If the job isn't pinned, these are two offsets that show it.
   prove match @offsets {
     :anywhere => @permits(0) and @permits(@period - 1)
     :between(first, last) => @permits(first) and @permits(last)
@@ -262,21 +263,21 @@ internal fn Job.has_choice(self) -> Bool {
   }
 
   match @offsets {
-    :anywhere => @period > 1
-    :between(first, last) => first != last
-    :one_of(listed) => listed.any(offset => offset != listed[0])
-    :fixed(_) => false
+    :anywhere => @period == 1
+    :between(first, last) => first == last
+    :one_of(listed) => listed.all(offset => offset == listed[0])
+    :fixed(_) => true
   }
 }
 
-// Without a choice or a burst, a job makes the same load at every offset that it permits.
+// A job that's pinned or has no burst makes the same load at every offset that it permits.
 internal fn Job.needs_search(self) -> Bool {
   claim result == (@duration % @period != 0 and not @has_one_place())
 
-  @burst_length() > 0 and @has_choice()
+  @burst_length() > 0 and not @is_pinned()
 }
 
-// The definition that the claims use. It goes by what's permitted, and not by how that's written.
+// The definition that the claims use for a pinned job. Callers' own claims know it by this name.
 pub spec fn Job.has_one_place(self) -> Bool {
   every offset in 0..@period {
     every other in 0..@period {
@@ -287,21 +288,21 @@ pub spec fn Job.has_one_place(self) -> Bool {
 
 // A job that's waiting to be placed. A sort compares each job many times, so this saves going
 // through its list of offsets for each comparison.
-internal type Waiting { internal readonly job: read Job, has_choice: Bool }
-  claim @has_choice == not @job.has_one_place()
+internal type Waiting { internal readonly job: read Job, is_pinned: Bool }
+  claim @is_pinned == @job.has_one_place()
 
-internal fn Waiting.new(job: Job) -> Waiting { Waiting { job, has_choice: job.has_choice() } }
+internal fn Waiting.new(job: Job) -> Waiting { Waiting { job, is_pinned: job.is_pinned() } }
 
-// The order in which a batch is placed. Jobs with one place to go can't steer round the others, so
-// the others have to see them. In each group the highest come first, and among those the ones that
-// run for most of their time. Names settle a tie, so it doesn't matter how the batch was listed.
+// The order in which a batch is placed. Pinned jobs go first, since they can't steer round the
+// others. After that the highest come first, and among those the ones that run for most of their
+// time. Names settle a tie, so it doesn't matter how the batch was listed.
 internal fn Waiting.goes_before(self, other: Waiting) -> Bool {
   claim result == @job.has_priority_over(other.job)
 
   a = @job
   b = other.job
-  (@has_choice, -a.height(), -i128(a.duration) * b.period, a.name[..])
-    < (other.has_choice, -b.height(), -i128(b.duration) * a.period, b.name[..])
+  (not @is_pinned, -a.height(), -i128(a.duration) * b.period, a.name[..])
+    < (not other.is_pinned, -b.height(), -i128(b.duration) * a.period, b.name[..])
 }
 
 // The definition that the claims use for that order.

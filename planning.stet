@@ -44,28 +44,28 @@ pub fn Schedule.plan_moves(self, max_moves: Int) -> List<Move> {
   copy moves[..worthwhile]
 }
 
-// The peak that's made by just the jobs that permit one offset. No move can go below it.
+// The peak that the pinned jobs make by themselves. No move can go below it.
 fn Schedule.pinned_peak(self) -> Int {
   claim is_held_at(@placements, @cycle(), result)
 
-  var pinned = @placements.filter(placed => not placed.job.has_choice())
+  var pinned = @placements.filter(placed => placed.job.is_pinned())
   pinned.sort_by(placed => placed.job.period)
 
   // The jobs with each period share one pass over the cycle.
-  runs = pinned.chunks_by(placed => placed.job.period)
-  proof runs_make_pinned_load(self, pinned, runs)
+  by_period = pinned.chunks_by(placed => placed.job.period)
+  proof periods_make_pinned_load(self, pinned, by_period)
   var profile = Profile.new()
   cycle = cycle_of(pinned, @cycle())
   profile.stretch_to(cycle)
-  for done, run in runs {
-    invariant profile.total_height == runs[..done].sum(one => height_of(one))
+  for done, same_period in by_period {
+    invariant profile.total_height == by_period[..done].sum(one => height_of(one))
     invariant every tick: Int {
-      profile.load_at(tick) == runs[..done].sum(one => combined_load(one, tick))
+      profile.load_at(tick) == by_period[..done].sum(one => combined_load(one, tick))
     }
 
-    prove repeat_after(pinned, cycle) and repeat_after(run, run[0].job.period)
-    prove runs[..done + 1].sum(one => height_of(one)) <= runs.sum(one => height_of(one))
-    profile.merge(profile_of(run, run[0].job.period))
+    prove repeat_after(pinned, cycle) and repeat_after(same_period, same_period[0].job.period)
+    prove by_period[..done + 1].sum(one => height_of(one)) <= by_period.sum(one => height_of(one))
+    profile.merge(profile_of(same_period, same_period[0].job.period))
   }
 
   tick = profile.peak_tick()

@@ -5,7 +5,7 @@ import ./stagger {
   ends_with_best, is_cycle_of, is_queue_of, loads_of, repeat_after,
 }
 
-// However a batch is listed, either it's always refused or its jobs get the same places.
+// However a batch is listed, either it's always refused or its jobs get the same offsets.
 pub fn listing_order_is_ignored(schedule: Schedule, batch: [Job], shuffled: [Job]) -> Bool {
   claim if is_permutation(batch, shuffled) { result }
 
@@ -213,8 +213,8 @@ proof fn queues_are_alike(batch: [Job], rewritten: [Job], queue: [Job], other: [
   if count > 0 {
     queues_are_alike(batch, rewritten, queue, other, count - 1)
     spec at = count - 1
-    spec there = place_of_twin(batch, rewritten, queue, other, at)
-    spec here = place_of_twin(rewritten, batch, other, queue, at)
+    spec there = position_of_twin(batch, rewritten, queue, other, at)
+    spec here = position_of_twin(rewritten, batch, other, queue, at)
     prove there >= at and here >= at
 
     // If each came later in the other's queue, then each would have priority over the other.
@@ -223,7 +223,13 @@ proof fn queues_are_alike(batch: [Job], rewritten: [Job], queue: [Job], other: [
 }
 
 // Where the other queue has the job that's alike to this one's.
-spec fn place_of_twin(batch: [Job], rewritten: [Job], queue: [Job], other: [Job], at: Int) -> Int {
+spec fn position_of_twin(
+  batch: [Job],
+  rewritten: [Job],
+  queue: [Job],
+  other: [Job],
+  at: Int,
+) -> Int {
   require are_all_alike(batch, rewritten), 0 <= at < queue.size
   require is_permutation(queue, batch), is_permutation(other, rewritten)
   claim 0 <= result < other.size and are_alike(queue[at], other[result])
@@ -299,14 +305,14 @@ pub fn restore(saved: Schedule) -> Schedule fails InvalidJob | Refusal {
 
   var batch = List<Job>()
   for done, placed in saved.placements {
-    invariant are_pinned(batch, saved.placements[..done])
+    invariant are_fixed_copies(batch, saved.placements[..done])
 
     job = placed.job
     batch.push(Job(job.name, job.period, job.duration, job.load, :fixed(placed.offset)))
   }
 
   var restored = Schedule.new(saved.max_cycle)
-  proof pinned_jobs_are_accepted(saved, batch, restored)
+  proof fixed_jobs_are_accepted(saved, batch, restored)
   offsets = restored.add_all(batch)
   prove every at, placed in saved.placements {
     offsets[at] == placed.offset and restored.offset_of(batch[at].name) == placed.offset
@@ -315,14 +321,14 @@ pub fn restore(saved: Schedule) -> Schedule fails InvalidJob | Refusal {
   prove every tick: Int {
     combined_load(restored.placements, tick) == combined_load(saved.placements, tick)
   } by {
-    pinned_jobs_keep_load(saved, batch, restored, tick)
+    fixed_jobs_keep_load(saved, batch, restored, tick)
   }
 
   restored
 }
 
 // Whether these are the placed jobs, each fixed at its offset.
-spec fn are_pinned(batch: [Job], placements: [Placement]) -> Bool {
+spec fn are_fixed_copies(batch: [Job], placements: [Placement]) -> Bool {
   batch.size == placements.size and every at, job in batch {
     job.name == placements[at].job.name
       and job.period == placements[at].job.period
@@ -332,8 +338,8 @@ spec fn are_pinned(batch: [Job], placements: [Placement]) -> Bool {
   }
 }
 
-proof fn pinned_jobs_are_accepted(saved: Schedule, batch: [Job], empty: Schedule) {
-  require are_pinned(batch, saved.placements)
+proof fn fixed_jobs_are_accepted(saved: Schedule, batch: [Job], empty: Schedule) {
+  require are_fixed_copies(batch, saved.placements)
   require empty.placements.is_empty(), empty.max_cycle == saved.max_cycle
   claim empty.accepts_all(batch)
 
@@ -342,19 +348,19 @@ proof fn pinned_jobs_are_accepted(saved: Schedule, batch: [Job], empty: Schedule
   prove repeat_after(empty.placements, cycle) and every job in batch { cycle % job.period == 0 }
 }
 
-spec fn pinned_load(job: Job, tick: Int) -> Int {
+spec fn fixed_load(job: Job, tick: Int) -> Int {
   if job.offsets is :fixed(offset) { job.exact_load(offset, tick) } else { 0 }
 }
 
-proof fn pinned_jobs_keep_load(saved: Schedule, batch: [Job], restored: Schedule, tick: Int) {
-  require are_pinned(batch, saved.placements)
+proof fn fixed_jobs_keep_load(saved: Schedule, batch: [Job], restored: Schedule, tick: Int) {
+  require are_fixed_copies(batch, saved.placements)
   require is_permutation(restored.placements.map(placed => placed.job), batch)
   claim combined_load(restored.placements, tick) == combined_load(saved.placements, tick)
 
   spec queue = restored.placements.map(placed => placed.job)
-  permutation_sum(queue, batch, job => pinned_load(job, tick))
-  prove queue.map(job => pinned_load(job, tick))
+  permutation_sum(queue, batch, job => fixed_load(job, tick))
+  prove queue.map(job => fixed_load(job, tick))
     == restored.placements.map(placed => placed.job.exact_load(placed.offset, tick))
-  prove batch.map(job => pinned_load(job, tick))
+  prove batch.map(job => fixed_load(job, tick))
     == saved.placements.map(placed => placed.job.exact_load(placed.offset, tick))
 }

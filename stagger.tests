@@ -88,7 +88,7 @@ test "a demanding job steers clear of a fixed one in the same batch" {
   expect schedule.add_all([heavy, existing]) == [3, 0]
 }
 
-test "a job with one permitted offset doesn't wait its turn" {
+test "a pinned job doesn't wait its turn" {
   var schedule = Schedule.new()
   heavy = Job("heavy", period: 10, duration: 2, load: 9)
   only_at_0 = Job("only at 0", 10, 3, load: 5, offsets: each(:one_of([0]), :between(0, 0)))
@@ -100,7 +100,7 @@ fn big() -> Job { Job("big", period: 60, duration: 20, load: 5) }
 
 fn billing(offsets: Offsets) -> Job { Job("billing", period: 60, duration: 10, load: 4, offsets) }
 
-test "a job with one place to go is placed first, however that's written" {
+test "a pinned job is placed first, however that's written" {
   var schedule = Schedule.new()
   offsets: Offsets = each(:one_of([0]), :between(0, 0), :one_of([0, 0, 0]), :fixed(0))
   expect schedule.add_all([big(), billing(offsets)]) == [10, 0]
@@ -121,7 +121,7 @@ test "a job with two permitted offsets waits its turn" {
   expect schedule.peak().load == 9 and schedule.peak().tick == 0
 }
 
-test "the jobs with one place go in order of demand, and a fixed one has no precedence" {
+test "pinned jobs go in order of demand, and a fixed one has no precedence" {
   var schedule = Schedule.new()
   offsets = schedule.add_all([
     Job("free", period: 12, duration: 3, load: 9),
@@ -137,14 +137,14 @@ test "the jobs with one place go in order of demand, and a fixed one has no prec
   expect schedule.peak() == Peak { load: 13, tick: 6, jobs: shares }
 }
 
-test "a refusal counts a job with one place as going first" {
+test "a refusal counts a pinned job as going first" {
   var schedule = Schedule.new(max_cycle: 10)
   batch = [Job("heavy", 4, 1, load: 9), Job("light", 3, 1, offsets: :one_of([0]))]
   expect schedule.add_all(batch) fails Refusal { name: "heavy", reason: :cycle_too_long(10) }
   expect schedule == Schedule.new(max_cycle: 10)
 }
 
-test "a job with one place doesn't move one that was added before it" {
+test "a pinned job doesn't move one that was added before it" {
   var schedule = Schedule.new()
   expect schedule.add(big()) == 0
   expect schedule.add(billing(:one_of([0]))) == 0

@@ -1,4 +1,4 @@
-// Why a plan can stop once the jobs that permit just one offset reach the peak by themselves.
+// Why a plan can stop once the pinned jobs reach the peak by themselves.
 
 part of stagger
 
@@ -22,39 +22,44 @@ spec fn is_held_at(placements: [Placement], cycle: Int, load: Int) -> Bool {
     and any tick in 0..cycle { pinned_load(placements, tick) >= load }
 }
 
-proof fn runs_make_pinned_load(schedule: Schedule, pinned: [Placement], runs: [List<Placement>]) {
-  require is_permutation(pinned, schedule.placements.filter(placed => not placed.job.has_choice()))
-  require runs.flat_map(run => run) == pinned
-  claim runs.sum(run => height_of(run)) <= Int.max_value()
+proof fn periods_make_pinned_load(
+  schedule: Schedule,
+  pinned: [Placement],
+  by_period: [List<Placement>],
+) {
+  require is_permutation(pinned, schedule.placements.filter(placed => placed.job.is_pinned()))
+  require by_period.flat_map(same_period => same_period) == pinned
+  claim by_period.sum(same_period => height_of(same_period)) <= Int.max_value()
   claim repeat_after(pinned, schedule.cycle())
   claim every placed in pinned { placed.job.permits(placed.offset) }
   claim every tick: Int {
-    runs.sum(run => combined_load(run, tick)) == pinned_load(schedule.placements, tick)
+    by_period.sum(same_period => combined_load(same_period, tick))
+      == pinned_load(schedule.placements, tick)
   } by {
-    sum_by_pieces(pinned, runs, placed => placed.job.exact_load(placed.offset, tick))
+    sum_by_pieces(pinned, by_period, placed => placed.job.exact_load(placed.offset, tick))
     permutation_sum(
       pinned,
-      schedule.placements.filter(placed => not placed.job.has_choice()),
+      schedule.placements.filter(placed => placed.job.is_pinned()),
       placed => placed.job.exact_load(placed.offset, tick),
     )
     filter_sum(
       schedule.placements,
-      placed => not placed.job.has_choice(),
+      placed => placed.job.is_pinned(),
       placed => placed.job.exact_load(placed.offset, tick),
     )
   }
 
   prove repeat_after(schedule.placements, schedule.cycle())
 
-  sum_by_pieces(pinned, runs, placed => placed.job.exact_height())
+  sum_by_pieces(pinned, by_period, placed => placed.job.exact_height())
   permutation_sum(
     pinned,
-    schedule.placements.filter(placed => not placed.job.has_choice()),
+    schedule.placements.filter(placed => placed.job.is_pinned()),
     placed => placed.job.exact_height(),
   )
   filter_sum(
     schedule.placements,
-    placed => not placed.job.has_choice(),
+    placed => placed.job.is_pinned(),
     placed => placed.job.exact_height(),
   )
   prove every placed in schedule.placements { placed.job.exact_height() >= 0 }

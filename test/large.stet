@@ -89,7 +89,7 @@ fn long_lists_of_one_offset() {
 
   var schedule = Schedule.new()
   offsets = schedule.add_all([Job("heavy", 60, 5, load: 1_000)] + pinned)
-  check(offsets[0] == 5, "the heaviest job steers round 4,000 that have one place")
+  check(offsets[0] == 5, "the heaviest job steers round 4,000 pinned ones")
 }
 
 fn main() {

@@ -104,7 +104,7 @@ test "a refusal only pays for the jobs that were offered" (earlier: DrawnJobs, l
   expect together <= bytes_per_job * batch.size
 }
 
-test "a job with one permitted offset needs just its cycle, however that's written" {
+test "a pinned job needs just its cycle, however that's written" {
   offsets: Offsets = each(:fixed(5), :between(5, 5), :one_of([5]), :one_of([5, 5]))
   job = Job("a", 10_000_000, 600, 1, offsets)
   var schedule = Schedule.new()
@@ -116,7 +116,7 @@ fn list_bytes(job: Job) -> Int {
   if job.offsets is :one_of(listed) { 8 * listed.size } else { 0 }
 }
 
-test "only a job that has a choice pays for a search, however its offsets are written" (
+test "only a job that isn't pinned pays for a search, however its offsets are written" (
   drawn: DrawnJobs,
   as_list: Bool,
   in_batch: Bool,
@@ -130,8 +130,8 @@ test "only a job that has a choice pays for a search, however its offsets are wr
         if in_batch { _ = grown.add_all([job]) } else { _ = grown.add(job) }
       })
 
-      has_choice = Set.of(permitted(job)).size > 1
-      for_search = if has_choice { bytes_per_tick_searched * job.period } else { 0 }
+      is_pinned = Set.of(permitted(job)).size == 1
+      for_search = if is_pinned { 0 } else { bytes_per_tick_searched * job.period }
 
       // The job is copied into the batch, and from there into the schedule.
       expect bytes <= bytes_per_job + 2 * list_bytes(job) + for_search

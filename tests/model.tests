@@ -363,7 +363,7 @@ test "a plan's moves are accepted, give their peaks, never raise it and end by l
 }
 
 // Every step allocates, so a plan that took even one step too many would cost more with no limit.
-test "a plan takes no more steps once the jobs with one offset reach the peak by themselves" (
+test "a plan takes no more steps once the pinned jobs reach the peak by themselves" (
   drawn: DrawnJobs,
   spread: SmallLimit,
   pick: Pick,

@@ -140,7 +140,7 @@ fn first_group(periods: [Ticks], whole: CycleLimit) -> Group {
 fn Schedule.add_group(edit self, take group: List<Job>, cycle: Ticks) {
   require cycle <= @cycle(), @cycle() % cycle == 0
   proved require @has_names_for(group)
-  proved require @profile.total_height + group.sum(job => job.exact_height()) <= jobs.largest_load
+  proved require @profile.total_height + batch_height_of(group) <= jobs.largest_load
   proved require every job in group { cycle % job.period == 0 }
   claim has_added(old self, self, old group)
   claim are_best_after((old @placements).size, @placements)

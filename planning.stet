@@ -58,13 +58,14 @@ fn Schedule.pinned_peak(self) -> Int {
   cycle = cycle_of(pinned, @cycle())
   profile.stretch_to(cycle)
   for done, same_period in by_period {
-    invariant profile.total_height == by_period[..done].sum(one => height_of(one))
+    invariant profile.total_height == by_period[..done].sum(one => total_height_of(one))
     invariant every tick: Int {
       profile.load_at(tick) == by_period[..done].sum(one => combined_load(one, tick))
     }
 
     prove repeat_after(pinned, cycle) and repeat_after(same_period, same_period[0].job.period)
-    prove by_period[..done + 1].sum(one => height_of(one)) <= by_period.sum(one => height_of(one))
+    prove by_period[..done + 1].sum(one => total_height_of(one))
+      <= by_period.sum(one => total_height_of(one))
     profile.merge(profile_of(same_period, same_period[0].job.period))
   }
 

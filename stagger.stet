@@ -68,7 +68,7 @@ pub type Schedule {
   // No two jobs share a name.
   claim @placements.all_distinct(placed => placed.job.name)
   // The total, the index and the profile all agree with the placements.
-  claim @profile.total_height == @placements.sum(placed => placed.job.exact_height())
+  claim @profile.total_height == total_height_of(@placements)
   claim every at, placed in @placements { @positions.get(placed.job.name) == at }
   claim every name, at in @positions {
     0 <= at < @placements.size and @placements[at].job.name == name
@@ -111,9 +111,9 @@ pub fn Schedule.load_at(self, tick: Int) -> Int {
 fn profile_of(placements: [Placement], cycle: Ticks) -> Profile {
   proved require repeat_after(placements, cycle)
   proved require every placed in placements { 0 <= placed.offset < placed.job.period }
-  proved require placements.sum(placed => placed.job.exact_height()) <= jobs.largest_load
+  proved require total_height_of(placements) <= jobs.largest_load
   claim result.cycle() == cycle
-  claim result.total_height == placements.sum(placed => placed.job.exact_height())
+  claim result.total_height == total_height_of(placements)
   claim every tick: Int { result.load_at(tick) == combined_load(placements, tick) }
 
   var profile = Profile.new()

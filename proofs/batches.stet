@@ -107,7 +107,7 @@ spec fn sums_up(
     and (every name in names {
       any job in ahead { job.name == name }
     })
-    and total_height == schedule.profile.total_height + ahead.sum(job => job.exact_height())
+    and total_height == schedule.profile.total_height + batch_height_of(ahead)
     and cycle >= 1
     and every ticks: Int {
       (ticks % cycle == 0)

@@ -4,7 +4,7 @@
 part of stagger
 
 proof fn load_is_within_heights(placements: [Placement], tick: Int) {
-  claim 0 <= combined_load(placements, tick) <= placements.sum(placed => placed.job.exact_height())
+  claim 0 <= combined_load(placements, tick) <= total_height_of(placements)
   decreases placements.size
 
   if placements.last() is some(last) {
@@ -50,7 +50,7 @@ proof fn update_changes_one_job(schedule: Schedule, at: Int, job: Job) {
   spec offset = placements[at].offset
   spec updated = with_update(placements, job)
   claim updated == placements.with_item_at(at, Placement { job, offset })
-  claim updated.sum(placed => placed.job.exact_height())
+  claim total_height_of(updated)
     == schedule.profile.total_height - placements[at].job.exact_height() + job.exact_height()
 
   claim every ticks: Int {

@@ -19,10 +19,8 @@ proof fn heights_add_up(schedule: Schedule, grown: [Placement], added: [Job]) {
   spec placed_since = grown[schedule.placements.size..]
   claim grown == schedule.placements + placed_since
     and placed_since.map(placed => placed.job) == added
-  claim placed_since.sum(placed => placed.job.exact_height())
-    == added.sum(job => job.exact_height())
-  claim grown.sum(placed => placed.job.exact_height())
-    == schedule.profile.total_height + added.sum(job => job.exact_height())
+  claim total_height_of(placed_since) == batch_height_of(added)
+  claim total_height_of(grown) == schedule.profile.total_height + batch_height_of(added)
 }
 
 proof fn next_of_group_fits(
@@ -79,9 +77,8 @@ proof fn group_fits(schedule: Schedule, grown: [Placement], group: [Job], cycle:
   spec added = grown[schedule.placements.size..]
   claim is_cycle_of(grown, schedule.cycle()) and repeat_after(added, cycle)
   claim grown.all_distinct(placed => placed.job.name)
-  claim grown.sum(placed => placed.job.exact_height())
-    == schedule.profile.total_height + added.sum(placed => placed.job.exact_height())
-  claim grown.sum(placed => placed.job.exact_height()) <= Int.max_value()
+  claim total_height_of(grown) == schedule.profile.total_height + total_height_of(added)
+  claim total_height_of(grown) <= Int.max_value()
   claim every tick: Int {
     combined_load(grown, tick)
       == combined_load(schedule.placements, tick) + combined_load(added, tick)

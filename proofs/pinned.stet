@@ -2,12 +2,6 @@
 
 part of stagger
 
-spec fn height_of(placements: [Placement]) -> Int {
-  claim result >= 0
-
-  placements.sum(placed => placed.job.exact_height())
-}
-
 spec fn pinned_load(placements: [Placement], tick: Int) -> Int {
   placements.sum(placed => {
     if placed.job.has_one_place() { placed.job.exact_load(placed.offset, tick) } else { 0 }
@@ -18,7 +12,7 @@ spec fn pinned_load(placements: [Placement], tick: Int) -> Int {
 spec fn is_held_at(placements: [Placement], cycle: Int, load: Int) -> Bool {
   (every placed in placements { placed.job.permits(placed.offset) })
     and placements.all_distinct(placed => placed.job.name)
-    and height_of(placements) <= Int.max_value()
+    and total_height_of(placements) <= Int.max_value()
     and any tick in 0..cycle { pinned_load(placements, tick) >= load }
 }
 
@@ -29,7 +23,7 @@ proof fn periods_make_pinned_load(
 ) {
   require is_permutation(pinned, schedule.placements.filter(placed => placed.job.is_pinned()))
   require by_period.flat_map(same_period => same_period) == pinned
-  claim by_period.sum(same_period => height_of(same_period)) <= Int.max_value()
+  claim by_period.sum(same_period => total_height_of(same_period)) <= Int.max_value()
   claim repeat_after(pinned, schedule.cycle())
   claim every placed in pinned { placed.job.permits(placed.offset) }
   claim every tick: Int {
@@ -90,7 +84,7 @@ proof fn step_is_held(placements: [Placement], cycle: Int, load: Int, move: Move
 }
 
 proof fn peak_fits(placements: [Placement], cycle: Int, name: Str, offset: Int) {
-  require height_of(placements) <= Int.max_value()
+  require total_height_of(placements) <= Int.max_value()
 
   spec moved = with_move(placements, name, offset)
   claim peak_of(moved, cycle) <= Int.max_value()
@@ -116,7 +110,7 @@ spec fn leads(placements: [Placement], cycle: Int, count: Int, best: Move?) -> B
 // The steps that aren't taken have to exist all the same. This finds the best of the first `count`
 // jobs' moves.
 spec fn leading_move(placements: [Placement], cycle: Int, count: Int) -> Move? {
-  require 0 <= count <= placements.size, height_of(placements) <= Int.max_value()
+  require 0 <= count <= placements.size, total_height_of(placements) <= Int.max_value()
   claim if result is some(move) { is_own_move(placements, cycle, move) }
   claim leads(placements, cycle, count, result)
   decreases count

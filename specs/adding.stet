@@ -23,8 +23,7 @@ pub spec fn Schedule.has_cycle_for(self, batch: [Job]) -> Bool {
 }
 
 pub spec fn Schedule.has_room_for(self, batch: [Job]) -> Bool {
-  @placements.sum(placed => placed.job.exact_height()) + batch.sum(job => job.exact_height())
-    <= Int.max_value()
+  total_height_of(@placements) + batch_height_of(batch) <= Int.max_value()
 }
 
 // Whether the refusal names this job, and gives a true reason why it can't join the jobs `ahead` of

@@ -37,7 +37,7 @@ pub spec fn Schedule.has_cycle_for_update(self, job: Job) -> Bool {
 }
 
 pub spec fn Schedule.has_room_for_update(self, job: Job) -> Bool {
-  with_update(@placements, job).sum(placed => placed.job.exact_height()) <= Int.max_value()
+  total_height_of(with_update(@placements, job)) <= Int.max_value()
 }
 
 pub spec fn Schedule.explains_update(self, refusal: UpdateRefusal, job: Job) -> Bool {

@@ -6,6 +6,16 @@ pub spec fn combined_load(placements: [Placement], tick: Int) -> Int {
   placements.sum(placed => placed.job.exact_load(placed.offset, tick))
 }
 
+// The load if all of these jobs were at their highest at once.
+spec fn total_height_of(placements: [Placement]) -> Int {
+  claim result >= 0
+
+  placements.sum(placed => placed.job.exact_height())
+}
+
+// The same, for jobs that aren't placed yet.
+spec fn batch_height_of(batch: [Job]) -> Int { batch.sum(job => job.exact_height()) }
+
 pub spec fn loads_of(placements: [Placement], cycle: Int) -> [Int] {
   range_list(0, cycle).map(tick => combined_load(placements, tick))
 }

@@ -40,20 +40,19 @@ pub fn Schedule.add_all(edit self, batch: [Job]) -> List<Int> fails Refusal {
     invariant 0 <= done <= order.size and has_added(before, self, queue[..done])
     decreases order.size - done
 
-    group = first_group(periods[done..], @cycle())
-    count = max(group.size, 1)
-    proof next_jobs_are_accepted(before, self, batch, queue, done, count)
-    if count == 1 {
-      _ = @add(batch[order[done]])
-    } else {
-      together = List.filled_by(count, at => batch[order[done + at]])
+    if first_group(periods[done..], @cycle()) is some(group) {
+      proof next_jobs_are_accepted(before, self, batch, queue, done, group.size)
+      together = List.filled_by(group.size, at => batch[order[done + at]])
 
       // These are the jobs that were just shown to be accepted.
-      prove together == queue[done..done + count]
+      prove together == queue[done..done + group.size]
       @add_group(together, group.cycle)
+      done += group.size
+    } else {
+      proof next_jobs_are_accepted(before, self, batch, queue, done, 1)
+      _ = @add(batch[order[done]])
+      done += 1
     }
-
-    done += count
   }
 
   prove @placements[earlier..].map(placed => placed.job) == queue
@@ -113,26 +112,26 @@ fn placing_order(batch: [Job]) -> List<Int> {
   order
 }
 
-// Working on a shorter cycle takes more memory for each tick, so it has to be this much shorter.
-const fewest_laps = 8
-
-// The first `size` of some periods, and their least common multiple.
+// The next `size` jobs of a batch, which are placed together, and their own common cycle.
 data Group { size: Size, cycle: Ticks }
 
-// Returns as many of the periods as are worth a cycle of their own, which may be none. A pass over
-// that cycle for each of them adds up to no more than one pass over the whole.
-fn first_group(periods: [Ticks], whole: CycleLimit) -> Group {
-  claim result.size <= periods.size and result.cycle <= whole and whole % result.cycle == 0
-  claim every period in periods[..result.size] { result.cycle % period == 0 }
+// Given the periods of the jobs that are left, returns the group that they begin with. It's none if
+// the first job would be alone in it. Each job makes a pass over the group's cycle.
+fn first_group(periods: [Ticks], whole: CycleLimit) -> Group? {
+  claim if result is some(group) {
+    2 <= group.size <= periods.size
+      and group.cycle <= whole
+      and whole % group.cycle == 0
+      and every period in periods[..group.size] { group.cycle % period == 0 }
+  }
 
   var group = Group { size: 0, cycle: 1 }
   for done, period in periods {
-    cycle = common_cycle(group.cycle, period, whole) else break
-    if whole % cycle != 0 or whole / cycle < max(done + 1, fewest_laps) { break }
+    cycle = short_cycle_with(group.cycle, period, passes: done + 1, whole) else break
     group = Group { size: done + 1, cycle }
   }
 
-  group
+  if group.size >= 2 { group } else { none }
 }
 
 // Adds the jobs in order, just as `add` would. They all repeat after `cycle`, which divides the

@@ -52,3 +52,17 @@ fn cycle_without(placements: [Placement], at: Int, multiple: CycleLimit) -> Int 
   later = cycle_of(placements[at + 1..], multiple)
   common_cycle(earlier, later, multiple) else panic("both cycles divide the multiple")
 }
+
+// Working on a shorter cycle takes more memory for each tick, so it has to be this much shorter.
+const fewest_laps = 8
+
+// Extends a short cycle to cover one more period, or returns none if it would no longer be worth
+// folding the whole cycle onto. This many passes over it mustn't cost more than one over the whole.
+fn short_cycle_with(cycle: Ticks, period: Ticks, passes: Int, whole: CycleLimit) -> Int? {
+  claim if result is some(short) {
+    1 <= short <= whole and whole % short == 0 and short % cycle == 0 and short % period == 0
+  }
+
+  short = try common_cycle(cycle, period, whole)
+  if whole % short == 0 and whole / short >= max(passes, fewest_laps) { short } else { none }
+}

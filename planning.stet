@@ -88,9 +88,8 @@ fn Schedule.next_move(self) -> Move? {
   order = trying_order(@placements)
 
   // The shortest periods are folded from this, which saves a pass over the cycle for each.
-  var periods = order.map(at => @placements[at].job.period)
-  periods.dedup()
-  frequent = Fold(@profile, first_group(periods, @cycle()).cycle)
+  periods = order.map(at => @placements[at].job.period)
+  frequent = Fold(@profile, frequent_cycle(periods, @cycle()))
 
   var best: Move? = none, best_score = frequent.score(), fold = frequent.narrowed(1)
   for done, at in order {
@@ -139,6 +138,20 @@ fn Schedule.next_move(self) -> Move? {
 
   proof lead_is_next_move(@placements, cycle, best, best_score)
   best
+}
+
+// Given the jobs' periods from the shortest up, returns a short cycle that covers as many of them
+// as it's worth. The jobs with one period share a fold, so each period makes just one pass over it.
+fn frequent_cycle(take periods: List<Ticks>, whole: CycleLimit) -> Ticks {
+  claim result <= whole and whole % result == 0
+
+  periods.dedup()
+  var cycle: Ticks = 1
+  for done, period in periods {
+    cycle = short_cycle_with(cycle, period, passes: done + 1, whole) else break
+  }
+
+  cycle
 }
 
 // Returns the jobs' positions, in an order that only matters for speed. The shortest periods come

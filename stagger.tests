@@ -218,7 +218,12 @@ test "a group ends before it would cost more than a pass over the whole cycle" {
   expect first_group([4, 6, 4], 240) == Group { size: 3, cycle: 12 }
   expect first_group(List.filled(30, Ticks(12)), 240) == Group { size: 20, cycle: 12 }
   expect first_group([4, 6, each(7, 60, 240, 480), 4], 240) == Group { size: 2, cycle: 12 }
-  expect first_group([60, 4], 240) == Group { size: 0, cycle: 1 }
+  expect first_group(each([60, 4], [4, 60]), 240) is none
+}
+
+test "a plan's short cycle counts each period once, and stops at the first that's too long" {
+  expect frequent_cycle(List.filled(30, Ticks(4)) + [6, 60], 240) == 12
+  expect frequent_cycle([60], 240) == 1
 }
 
 test "a rare job can come between frequent ones of every sort" {

@@ -55,48 +55,37 @@ proof fn has_loads_after(schedule: Schedule, at: Int, to: Int, loads: [Int]) {
 
 // Whether this is a job's own move and the better score that it leaves, or else there's no move yet
 // and this is the present score.
-spec fn is_lead(placements: [Placement], cycle: Int, best: Move?, score: Score) -> Bool {
-  if best is some(move) {
+spec fn is_lead(placements: [Placement], cycle: Int, lead: Lead) -> Bool {
+  if lead.move is some(move) {
     is_own_move(placements, cycle, move)
-      and (score.peak, score.ticks) == score_after(placements, cycle, move.name, move.to)
-      and (score.peak, score.ticks) < score_of(placements, cycle)
+      and (lead.score.peak, lead.score.ticks) == score_after(placements, cycle, move.name, move.to)
+      and (lead.score.peak, lead.score.ticks) < score_of(placements, cycle)
   } else {
-    (score.peak, score.ticks) == score_of(placements, cycle)
+    (lead.score.peak, lead.score.ticks) == score_of(placements, cycle)
   }
 }
 
 // Whether the move of the job at this position doesn't beat the lead.
-spec fn stays_behind(
-  placements: [Placement],
-  cycle: Int,
-  at: Int,
-  best: Move?,
-  score: Score,
-) -> Bool {
+spec fn stays_behind(placements: [Placement], cycle: Int, at: Int, lead: Lead) -> Bool {
   placed = placements.get(at) else return false
   every offset in 0..placed.job.period {
     if would_get(placements, cycle, at, offset) {
-      not takes_lead(
-        score_after(placements, cycle, placed.job.name, offset),
-        placed.job.name,
-        best,
-        score,
-      )
+      not takes_lead(score_after(placements, cycle, placed.job.name, offset), placed.job.name, lead)
     }
   }
 }
 
-spec fn takes_lead(own: (Int, Int), name: Str, best: Move?, score: Score) -> Bool {
-  own < (score.peak, score.ticks)
-    or (own == (score.peak, score.ticks) and best is some(move) and name < move.name)
+spec fn takes_lead(own: (Int, Int), name: Str, lead: Lead) -> Bool {
+  own < (lead.score.peak, lead.score.ticks)
+    or (own == (lead.score.peak, lead.score.ticks) and lead.move is some(move) and name < move.name)
 }
 
 // No move of such a job changes the loads.
-proof fn inert_job_stays_behind(schedule: Schedule, at: Int, best: Move?, score: Score) {
+proof fn inert_job_stays_behind(schedule: Schedule, at: Int, lead: Lead) {
   require 0 <= at < schedule.placements.size
   require schedule.placements[at].job.load == 0 or not schedule.placements[at].job.needs_search()
-  require is_lead(schedule.placements, schedule.cycle(), best, score)
-  claim stays_behind(schedule.placements, schedule.cycle(), at, best, score)
+  require is_lead(schedule.placements, schedule.cycle(), lead)
+  claim stays_behind(schedule.placements, schedule.cycle(), at, lead)
 
   spec job = schedule.placements[at].job
   profile_has_loads(schedule)
@@ -121,17 +110,16 @@ proof fn inert_job_makes_one_load(job: Job, offset: Int, other: Int) {
 proof fn screened_job_stays_behind(
   schedule: Schedule,
   at: Int,
-  best: Move?,
-  score: Score,
+  lead: Lead,
   fold: Fold,
   goal: Score,
 ) {
   require 0 <= at < schedule.placements.size, schedule.placements[at].job.load > 0
   require fold.loads == schedule.profile.loads, fold.period() == schedule.placements[at].job.period
-  require goal.peak == score.peak, goal.ticks >= 0
+  require goal.peak == lead.score.peak, goal.ticks >= 0
   require goal.ticks
-    == score.ticks
-      - if best is some(move) and schedule.placements[at].job.name < move.name { 0 } else { 1 }
+    == lead.score.ticks
+      - if lead.move is some(move) and schedule.placements[at].job.name < move.name { 0 } else { 1 }
   require every offset in 0..schedule.placements[at].job.period {
     if schedule.placements[at].job.permits(offset) {
       screen.spending(
@@ -144,7 +132,7 @@ proof fn screened_job_stays_behind(
     }
   }
 
-  claim stays_behind(schedule.placements, schedule.cycle(), at, best, score)
+  claim stays_behind(schedule.placements, schedule.cycle(), at, lead)
 
   spec job = schedule.placements[at].job
   prove every offset in 0..job.period {
@@ -165,10 +153,10 @@ proof fn screened_job_stays_behind(
   }
 }
 
-proof fn lead_is_next_move(placements: [Placement], cycle: Int, best: Move?, score: Score) {
-  require is_lead(placements, cycle, best, score)
-  require every at in 0..placements.size { stays_behind(placements, cycle, at, best, score) }
-  claim if best is some(move) {
+proof fn lead_is_next_move(placements: [Placement], cycle: Int, lead: Lead) {
+  require is_lead(placements, cycle, lead)
+  require every at in 0..placements.size { stays_behind(placements, cycle, at, lead) }
+  claim if lead.move is some(move) {
     is_next_move(placements, cycle, move)
   } else {
     has_no_next_move(placements, cycle)
@@ -183,4 +171,12 @@ internal proof fn next_move_is_sound(placements: [Placement], cycle: Int, move: 
 
   claim move.peak == peak_of(with_move(placements, move.name, move.to), cycle)
   claim move.peak <= peak_of(placements, cycle)
+}
+
+proof fn no_steps_are_a_plan(start: [Placement], cycle: Int, max_moves: Int) {
+  require max_moves <= 0
+  claim is_plan(start, cycle, max_moves, [])
+
+  spec steps = Steps { moves: [] }
+  prove are_all_steps(start, cycle, max_moves, steps.moves)
 }

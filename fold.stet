@@ -6,9 +6,8 @@ part proofs/fold
 
 import ./job { Job, Load, largest_load, load_is_steady_plus_burst }
 import ./modular { phase_of }
-import ./profile {
-  Profile, Score, are_highs_by_phase, are_totals_by_phase, next_phase, occurs_in_phase, phase_total,
-}
+import ./profile { Profile, Score, next_phase }
+import ./search { are_highs_by_phase, are_totals_by_phase, occurs_in_phase, phase_total }
 import ./specs/ranking
 
 // This covers every `max_cycle`, and lets a count of ticks be a u32.
@@ -133,7 +132,7 @@ internal fn Fold.best_offset(self, job: Job) -> Int {
   claim ranking.is_best(@loads, job, result)
 
   if not job.needs_search() {
-    proof profile.earliest_is_best(@loads, job)
+    proof search.earliest_is_best(@loads, job)
     return job.earliest_offset()
   }
 
@@ -145,7 +144,7 @@ fn Fold.search(self, job: Job) -> Int {
   claim ranking.is_best(@loads, job, result)
 
   proof is_bounded(self)
-  profile.search(job, @highs.map(high => Int(high)), @totals, @loads)
+  search.best_offset(job, @highs.map(high => Int(high)), @totals, @loads)
 }
 
 internal fn Fold.add(edit self, job: Job, offset: Int) {

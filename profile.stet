@@ -1,11 +1,9 @@
-// The combined load at each tick of a cycle, and the search for where a job fits into it best.
-
-part proofs/profile
+// The combined load at each tick of a cycle.
 
 import ./job { Job, Load, load_is_steady_plus_burst }
 import ./modular { phase_of }
+import ./search { are_highs_by_phase, are_totals_by_phase, phase_total }
 import ./specs/ranking
-import ./windows
 
 internal type Profile {
   internal readonly loads: List<Int>,
@@ -167,70 +165,21 @@ internal spec fn Profile.includes(self, job: Job, offset: Int) -> Bool {
   }
 }
 
-// Returns the permitted offset at which the job's bursts meet the lowest load. That gives the
-// lowest peak, and still spreads the jobs out when the peak is somewhere else. A tie goes to the
-// offset whose bursts meet the least load in total, and then to the earliest.
+// Returns the offset that the job would get if it were added.
 internal fn Profile.best_offset(self, job: Job) -> Int {
   require @cycle() % job.period == 0
   claim ranking.is_best(@loads, job, result)
 
   if not job.needs_search() {
-    proof earliest_is_best(@loads, job)
+    proof search.earliest_is_best(@loads, job)
     return job.earliest_offset()
   }
 
-  search(job, @highs_by_phase(job.period), @totals_by_phase(job.period), proof_only(@loads))
+  highs = @highs_by_phase(job.period)
+  search.best_offset(job, highs, @totals_by_phase(job.period), proof_only(@loads))
 }
 
-// Finds the best offset from the highest load and the total load of each phase of the job's period.
-internal fn search(
-  job: Job,
-  take phase_highs: List<Int>,
-  phase_totals: [i128],
-  loads: ProofOnly<List<Int>>,
-) -> Int {
-  require job.burst_length() > 0
-  proved require every load in loads { load >= 0 }
-  proved require are_highs_by_phase(loads, job.period, phase_highs)
-  proved require are_totals_by_phase(loads, job.period, phase_totals)
-  proved require (every total in phase_totals { total >= 0 })
-    and phase_totals.sum() <= i128.max_value()
-  claim ranking.is_best(loads, job, result)
-
-  spec by_phase = phase_highs
-  highs = windows.highs(phase_highs, job.burst_length())
-  totals = windows.totals(phase_totals, job.burst_length())
-  prove every offset in 0..job.period {
-    highs[offset] == ranking.highest_met(loads, job, offset)
-      and totals[offset] == ranking.total_met(loads, job, offset)
-  } by {
-    window_has_highest_met(loads, job, by_phase, offset, highs[offset])
-    window_has_total_met(loads, job, phase_totals, offset)
-  }
-
-  is_permitted = job.permitted_table()
-  first = job.earliest_offset()
-  var best = first
-  for offset in first + 1..job.period {
-    invariant 0 <= best < offset and is_permitted[best]
-
-    // No permitted offset so far ranks above the best.
-    invariant every other in 0..offset {
-      if is_permitted[other] {
-        (highs[best], totals[best], best) <= (highs[other], totals[other], other)
-      }
-    }
-
-    if is_permitted[offset] and (highs[offset], totals[offset]) < (highs[best], totals[best]) {
-      best = offset
-    }
-  }
-
-  best
-}
-
-// A tick's phase is its place in a period. A job treats all the ticks of one phase alike, so the
-// search only needs the highest load and the total load of each phase.
+// These two give what a search needs to know of each phase of a period.
 internal fn Profile.highs_by_phase(self, period: Int) -> List<Int> {
   require 1 <= period <= @cycle()
   claim are_highs_by_phase(@loads, period, result)

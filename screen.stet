@@ -6,7 +6,8 @@ part proofs/screen
 import ./fold as folds { Fold, longest_cycle, phases_add_up, ticks_with }
 import ./job { Job, load_is_steady_plus_burst }
 import ./modular { phase_of }
-import ./profile { Score, burst_is_window, next_phase }
+import ./profile { Score, next_phase }
+import ./search { burst_is_window }
 import ./specs/ranking
 import ./windows
 

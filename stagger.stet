@@ -36,6 +36,7 @@ import ./job as jobs
 import ./modular { lap_of, phase_of }
 import ./profile { Profile, Score }
 import ./screen
+import ./search
 import ./specs/ranking
 
 pub type Job = jobs.Job

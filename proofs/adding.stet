@@ -49,7 +49,7 @@ proof fn tick_is_within_high(
   spec phase = modular.phase_of(tick, cycle)
   load_repeats(placements, cycle, tick)
   modular.whole_cycles_keep_phase(tick, offset, cycle, job.period)
-  profile.meets_in_burst(job, offset, phase)
+  search.meets_in_burst(job, offset, phase)
   jobs.load_is_steady_plus_burst(job, offset, tick)
   jobs.height_is_highest_load(job, offset, tick)
   prove loads_of(placements, cycle)[phase] == combined_load(placements, tick)

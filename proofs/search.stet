@@ -1,6 +1,6 @@
 // Why the windows over the phases measure the load that a job meets.
 
-part of profile
+part of search
 
 internal spec fn occurs_in_phase(loads: [Int], period: Int, phase: Int, load: Int) -> Bool {
   period >= 1

@@ -6,9 +6,10 @@ part proofs/fold
 
 import ./job { Job, Load, largest_load, load_is_steady_plus_burst }
 import ./modular { phase_of }
-import ./profile { Profile, Score, next_phase }
+import ./profile { Profile, Score }
 import ./search { are_highs_by_phase, are_totals_by_phase, occurs_in_phase, phase_total }
 import ./specs/ranking
+import ./walks { LoadWalk, next_phase }
 
 // This covers every `max_cycle`, and lets a count of ticks be a u32.
 internal const longest_cycle = 1 << 30
@@ -154,8 +155,7 @@ internal fn Fold.add(edit self, job: Job, offset: Int) {
   claim @period() == (old self).period() and @loads.size == old @loads.size
   claim every tick, load in @loads { load == (old @loads)[tick] + job.exact_load(offset, tick) }
 
-  proof load_is_a_rise(job, offset)
-  @raise(job, offset, job.steady_load(), job.height())
+  @change(job, offset, is_adding: true)
 }
 
 internal fn Fold.remove(edit self, job: Job, offset: Int) {
@@ -164,33 +164,31 @@ internal fn Fold.remove(edit self, job: Job, offset: Int) {
   claim @period() == (old self).period() and @loads.size == old @loads.size
   claim every tick, load in @loads { load == (old @loads)[tick] - job.exact_load(offset, tick) }
 
-  proof load_is_a_rise(job, offset)
-  @raise(job, offset, -job.steady_load(), -job.height())
+  @change(job, offset, is_adding: false)
 }
 
-// Raises the load by one amount during the job's bursts, and by another between them.
-fn Fold.raise(edit self, job: Job, offset: Int, between: Int, during: Int) {
+// Adds the job's load, or takes it away. All the ticks of a phase change alike.
+fn Fold.change(edit self, job: Job, offset: Int, is_adding: Bool) {
   require @period() % job.period == 0, 0 <= offset < job.period
   proved require every tick, load in @loads {
-    0 <= load + rise_at(job, offset, between, during, tick) <= largest_load
+    0 <= load + rise_at(job, offset, is_adding, tick) <= largest_load
   }
 
   claim @period() == (old self).period() and @loads.size == old @loads.size
   claim every tick, load in @loads {
-    load == (old @loads)[tick] + rise_at(job, offset, between, during, tick)
+    load == (old @loads)[tick] + rise_at(job, offset, is_adding, tick)
   }
 
   spec before = self
-  spec raised = range_list(0, @loads.size)
-    .map(tick => @loads[tick] + rise_at(job, offset, between, during, tick))
+  spec raised =
+    range_list(0, @loads.size).map(tick => @loads[tick] + rise_at(job, offset, is_adding, tick))
   proof is_bounded(self)
-  proof raised_fold(self, job, offset, between, during, raised)
-  burst_length = job.burst_length()
-  var since_start = (-offset).floor_mod(job.period)
+  proof raised_fold(self, job, offset, is_adding, raised)
+  var walk = LoadWalk(job, offset)
   for phase in 0..@highs.size {
-    invariant since_start == phase_of(phase - offset, job.period)
+    invariant walk.is_at(job, offset, phase)
     invariant every done in 0..phase {
-      @highs[done] == before.highs[done] + rise_at(job, offset, between, during, done)
+      @highs[done] == before.highs[done] + rise_at(job, offset, is_adding, done)
         and @totals[done] == phase_total(raised, before.period(), done, raised.size)
     }
 
@@ -198,11 +196,11 @@ fn Fold.raise(edit self, job: Job, offset: Int, between: Int, during: Int) {
       @highs[at] == before.highs[at] and @totals[at] == before.totals[at]
     }
 
-    rise = if since_start < burst_length { during } else { between }
-    prove rise == rise_at(job, offset, between, during, phase)
+    load = walk.next()
+    rise = if is_adding { load } else { -load }
+    prove rise == rise_at(job, offset, is_adding, phase)
     @highs[phase] += rise
     @totals[phase] += i128(rise) * @laps
-    since_start = next_phase(since_start, job.period)
   }
 
   @loads = proof_only(raised)

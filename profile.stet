@@ -4,6 +4,7 @@ import ./job { Job, Load, load_is_steady_plus_burst }
 import ./modular { phase_of }
 import ./search { are_highs_by_phase, are_totals_by_phase, phase_total }
 import ./specs/ranking
+import ./walks { LoadWalk, next_phase }
 
 internal type Profile {
   internal readonly loads: List<Int>,
@@ -91,20 +92,14 @@ internal fn Profile.add(edit self, job: Job, offset: Int) {
   }
 
   @total_height += job.height()
-  steady_load = job.steady_load()
-  burst_length = job.burst_length()
-  var since_start = (-offset).floor_mod(job.period)
+  var walk = LoadWalk(job, offset)
   for tick in 0..@loads.size {
-    invariant since_start == phase_of(tick - offset, job.period)
+    invariant walk.is_at(job, offset, tick)
     invariant every done in 0..tick {
-      @loads[done]
-        == (old @loads)[done]
-          + steady_load
-          + if job.is_bursting(offset, done) { job.load } else { 0 }
+      @loads[done] == (old @loads)[done] + job.exact_load(offset, done)
     }
 
-    @loads[tick] += steady_load + if since_start < burst_length { job.load } else { 0 }
-    since_start = next_phase(since_start, job.period)
+    @loads[tick] += walk.next()
   }
 }
 
@@ -141,18 +136,14 @@ internal fn Profile.remove(edit self, job: Job, offset: Int) {
     load_is_steady_plus_burst(job, offset, tick)
   }
 
-  steady_load = job.steady_load()
-  burst_length = job.burst_length()
-  var since_start = (-offset).floor_mod(job.period)
+  var walk = LoadWalk(job, offset)
   for tick in 0..@loads.size {
-    invariant since_start == phase_of(tick - offset, job.period)
+    invariant walk.is_at(job, offset, tick)
     invariant every done in 0..tick {
       @loads[done] == (old @loads)[done] - job.exact_load(offset, done)
     }
 
-    proof load_is_steady_plus_burst(job, offset, tick)
-    @loads[tick] -= steady_load + if since_start < burst_length { job.load } else { 0 }
-    since_start = next_phase(since_start, job.period)
+    @loads[tick] -= walk.next()
   }
 
   @total_height -= job.height()
@@ -211,11 +202,4 @@ internal fn Profile.totals_by_phase(self, period: Int) -> List<i128> {
   }
 
   totals
-}
-
-// This saves a division at every tick.
-internal fn next_phase(phase: Int, period: Int) -> Int {
-  require phase < period
-
-  if phase + 1 == period { 0 } else { phase + 1 }
 }

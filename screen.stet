@@ -6,9 +6,10 @@ part proofs/screen
 import ./fold as folds { Fold, longest_cycle, phases_add_up, ticks_with }
 import ./job { Job, load_is_steady_plus_burst }
 import ./modular { phase_of }
-import ./profile { Score, next_phase }
+import ./profile { Score }
 import ./search { burst_is_window }
 import ./specs/ranking
+import ./walks { next_phase }
 import ./windows
 
 // Whether moving the job from this offset to some permitted one would leave a score as good as the

@@ -80,14 +80,8 @@ proof fn is_bounded(fold: Fold) {
   total_is_bounded(fold.totals)
 }
 
-spec fn rise_at(job: Job, offset: Int, between: Int, during: Int, tick: Int) -> Int {
-  if job.is_bursting(offset, tick) { during } else { between }
-}
-
-proof fn load_is_a_rise(job: Job, offset: Int) {
-  claim every tick: Int {
-    job.exact_load(offset, tick) == rise_at(job, offset, job.steady_load(), job.height(), tick)
-  }
+spec fn rise_at(job: Job, offset: Int, is_adding: Bool, tick: Int) -> Int {
+  if is_adding { job.exact_load(offset, tick) } else { -job.exact_load(offset, tick) }
 }
 
 proof fn raised_phase(
@@ -117,35 +111,37 @@ proof fn raised_phase(
 }
 
 // All the ticks of a phase rise alike, so the same ones stay the highest.
-proof fn raised_fold(fold: Fold, job: Job, offset: Int, between: Int, during: Int, raised: [Int]) {
+proof fn raised_fold(fold: Fold, job: Job, offset: Int, is_adding: Bool, raised: [Int]) {
   require fold.period() % job.period == 0, raised.size == fold.loads.size
   require every tick, load in fold.loads {
-    raised[tick] == load + rise_at(job, offset, between, during, tick)
+    raised[tick] == load + rise_at(job, offset, is_adding, tick)
   }
 
   spec period = fold.period()
   claim every tick, load in raised {
     load
       <= fold.highs[phase_of(tick, period)]
-        + rise_at(job, offset, between, during, phase_of(tick, period))
+        + rise_at(job, offset, is_adding, phase_of(tick, period))
   }
 
   claim every phase, high in fold.highs {
-    rise = rise_at(job, offset, between, during, phase)
+    rise = rise_at(job, offset, is_adding, phase)
     occurs_in_phase(raised, period, phase, high + rise)
       and ticks_with(raised, period, phase, high + rise, raised.size) == fold.ticks[phase]
       and phase_total(raised, period, phase, raised.size) == fold.totals[phase] + rise * fold.laps
   } by {
-    spec rise = rise_at(job, offset, between, during, phase)
+    spec rise = rise_at(job, offset, is_adding, phase)
     prove occurs_in_phase(fold.loads, period, phase, high)
     raised_phase(fold.loads, raised, period, phase, high, rise, raised.size)
     phase_has_laps(period, phase, fold.laps)
   }
 
   prove every tick, load in fold.loads {
-    raised[tick] == load + rise_at(job, offset, between, during, phase_of(tick, period))
+    raised[tick] == load + rise_at(job, offset, is_adding, phase_of(tick, period))
   } by {
     modular.whole_cycles_keep_phase(tick, offset, period, job.period)
+    load_is_steady_plus_burst(job, offset, tick)
+    load_is_steady_plus_burst(job, offset, phase_of(tick, period))
   }
 }
 

@@ -14,6 +14,10 @@ import ./walks { LoadWalk, next_phase }
 // This covers every `max_cycle`, and lets a count of ticks be a u32.
 internal const longest_cycle = 1 << 30
 
+// A phase has at most that many ticks, and each load fits in an Int. So this bounds a phase's
+// total, and it's small enough that the totals of all the phases fit in an i128 together.
+const largest_total: i128 = i128(longest_cycle) * largest_load
+
 // For each phase, its highest load, how many of its ticks have that load, and its total load.
 internal type Fold {
   internal readonly highs: List<Load>,
@@ -79,7 +83,8 @@ internal fn Fold.narrowed(self, period: Int) -> Fold {
     }
 
     invariant every one in 0..period {
-      totals[one] == total_gathered(self, period, one, at) and 0 <= totals[one] <= at << 93
+      totals[one] == total_gathered(self, period, one, at)
+        and 0 <= totals[one] <= at * largest_total
     }
 
     proof none_gathered_above(self, period, phase, high, at)
@@ -114,7 +119,8 @@ internal fn Fold.score(self) -> Score {
   var peak = 0, ticks = 0
   for phase, high in @highs {
     invariant peak >= 0 and every done in 0..phase { @highs[done] <= peak }
-    invariant ticks == ticks_gathered(self, 1, 0, peak, phase) and 0 <= ticks <= phase << 32
+    invariant ticks == ticks_gathered(self, 1, 0, peak, phase)
+      and 0 <= ticks <= phase * u32.max_value()
 
     if high > peak {
       peak = high

@@ -62,6 +62,10 @@ proof fn fewer_jobs_are_accepted(schedule: Schedule, queue: [Job], count: Int) {
   prove every job in queue { job.exact_height() >= 0 }
 }
 
+// Stet's own limit on the size of a List. A lemma's lists have none, so one that has to stand for
+// the List in `explains_batch` needs to be shown to fit.
+const longest_list = 1 << 48
+
 proof fn refusal_holds_for_batch(
   schedule: Schedule,
   batch: [Job],
@@ -69,7 +73,7 @@ proof fn refusal_holds_for_batch(
   at: Int,
   refusal: Refusal,
 ) {
-  require is_queue_of(batch, queue), 0 <= at < queue.size <= 1 << 48
+  require is_queue_of(batch, queue), 0 <= at < queue.size <= longest_list
   require schedule.explains(refusal, queue[..at], queue[at])
   claim schedule.explains_batch(refusal, batch) and not schedule.accepts_all(batch)
 

@@ -51,7 +51,7 @@ proof fn phase_has_laps(period: Int, phase: Int, laps: Int) {
 proof fn phase_is_bounded(loads: [Int], period: Int, phase: Int, high: Int, count: Int) {
   require 0 <= phase < period, 0 <= count <= loads.size
   require every load in loads { 0 <= load <= Int.max_value() }
-  claim 0 <= phase_total(loads, period, phase, count) <= count << 63
+  claim 0 <= phase_total(loads, period, phase, count) <= count * largest_load
   claim ticks_with(loads, period, phase, high, count) <= ticks_in(period, phase, count)
   decreases count
 
@@ -59,20 +59,20 @@ proof fn phase_is_bounded(loads: [Int], period: Int, phase: Int, high: Int, coun
 }
 
 proof fn total_is_bounded(totals: [i128]) {
-  require every total in totals { total <= 1 << 93 }
-  claim totals.sum() <= totals.size << 93
+  require every total in totals { total <= largest_total }
+  claim totals.sum() <= totals.size * largest_total
   decreases totals.size
 
   if totals.size > 0 { total_is_bounded(totals[..totals.size - 1]) }
 }
 
 proof fn is_bounded(fold: Fold) {
-  claim every total in fold.totals { 0 <= total <= 1 << 93 }
-  claim fold.totals.sum() <= 1 << 123
+  claim every total in fold.totals { 0 <= total <= largest_total }
+  claim fold.totals.sum() <= longest_cycle * largest_total
   claim every ticks in fold.ticks { ticks <= fold.laps }
 
   prove every phase in 0..fold.period() {
-    0 <= fold.totals[phase] <= 1 << 93 and fold.ticks[phase] <= fold.laps
+    0 <= fold.totals[phase] <= largest_total and fold.ticks[phase] <= fold.laps
   } by {
     phase_is_bounded(fold.loads, fold.period(), phase, fold.highs[phase], fold.loads.size)
   }

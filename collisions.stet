@@ -44,28 +44,36 @@ pub fn unavoidable_collisions(batch: [Job]) -> List<Collision> {
   found
 }
 
-// A job's permitted offsets are those from each of `firsts` to `spread` ticks after it, modulo its
-// period.
-data Choices { firsts: [Int], spread: Int }
+// A job's permitted offsets are those from each of `firsts()` to `spread()` ticks after it, modulo
+// its period. Every pair of jobs needs these, so neither case allocates.
+type Spans =
+  // The first offset, as an array so that it can be lent as a list, and the spread.
+  | single([Int; 1], Int)
+  // This borrows the job's own list.
+  | listed([Int])
 
-// The result borrows the job's list. A job that has none borrows `lone`, its `first_written`.
-fn choices_of(job: Job, lone: [Int]) -> Choices {
-  require lone.size == 1, lone[0] == first_written(job)
-  claim describes(result, job)
-
-  match job.offsets {
-    :anywhere => Choices { firsts: lone, spread: job.period - 1 }
-    :between(first, last) => Choices { firsts: lone, spread: (last - first).floor_mod(job.period) }
-    :one_of(listed) => Choices { firsts: listed, spread: 0 }
-    :fixed(_) => Choices { firsts: lone, spread: 0 }
+fn Spans.firsts(self) -> [Int] {
+  match self {
+    :single(first, _) => first
+    :listed(firsts) => firsts
   }
 }
 
-fn first_written(job: Job) -> Int {
+fn Spans.spread(self) -> Int {
+  match self {
+    :single(_, spread) => spread
+    :listed(_) => 0
+  }
+}
+
+fn spans_of(job: Job) -> Spans {
+  claim describes(result, job)
+
   match job.offsets {
-    :anywhere => 0
-    :between(first, _) | :fixed(first) => first
-    :one_of(listed) => listed[0]
+    :anywhere => :single([0], job.period - 1)
+    :between(first, last) => :single([first], (last - first).floor_mod(job.period))
+    :one_of(listed) => :listed(listed)
+    :fixed(only) => :single([only], 0)
   }
 }
 
@@ -79,15 +87,13 @@ fn can_stay_apart(a: Job, b: Job) -> Bool {
     return false
   }
 
-  a_lone = [first_written(a)]
-  b_lone = [first_written(b)]
-  of_a = choices_of(a, a_lone)
-  of_b = choices_of(b, b_lone)
+  of_a = spans_of(a)
+  of_b = spans_of(b)
 
   // The test gives the same answer with the jobs either way round.
   proof separable_jobs_fit(a, of_a, b, of_b)
   proof separable_jobs_fit(b, of_b, a, of_a)
-  if of_a.firsts.size >= of_b.firsts.size {
+  if of_a.firsts().size >= of_b.firsts().size {
     fits_with_shorter(a, of_a, b, of_b)
   } else {
     fits_with_shorter(b, of_b, a, of_a)
@@ -96,38 +102,38 @@ fn can_stay_apart(a: Job, b: Job) -> Bool {
 
 // Only b's list is sorted, so it should be the shorter. Most pairs are settled by b's first offset,
 // and need no sort at all.
-fn fits_with_shorter(a: Job, of_a: Choices, b: Job, of_b: Choices) -> Bool {
+fn fits_with_shorter(a: Job, of_a: Spans, b: Job, of_b: Spans) -> Bool {
   proved require is_in_period(of_a, a), is_in_period(of_b, b)
-  claim result == choices_fit(a, of_a, b, of_b)
+  claim result == spans_fit(a, of_a, b, of_b)
 
-  b_first = Choices { firsts: of_b.firsts[..1], spread: of_b.spread }
-  has_fit(a, of_a, b, b_first) or (of_b.firsts.size > 1 and has_fit(a, of_a, b, of_b))
+  b_first = Spans.single([of_b.firsts()[0]], of_b.spread())
+  has_fit(a, of_a, b, b_first) or (of_b.firsts().size > 1 and has_fit(a, of_a, b, of_b))
 }
 
-fn has_fit(a: Job, of_a: Choices, b: Job, of_b: Choices) -> Bool {
+fn has_fit(a: Job, of_a: Spans, b: Job, of_b: Spans) -> Bool {
   proved require is_in_period(of_a, a), is_in_period(of_b, b)
-  claim result == choices_fit(a, of_a, b, of_b)
+  claim result == spans_fit(a, of_a, b, of_b)
 
   // b has to start at most `slack` ticks after a ends. Measuring from a's earliest end to b's
   // latest start, each job's spread allows that much more. These sums may not fit in an Int.
   ring = shared_factor(a, b)
   slack = i128(ring) - a.duration - b.duration
-  widest_gap = slack + of_a.spread + of_b.spread
-  starts = of_b.firsts.map(first => on_ring(first, of_b.spread, ring)).sorted()
+  widest_gap = slack + of_a.spread() + of_b.spread()
+  starts = of_b.firsts().map(first => on_ring(first, of_b.spread(), ring)).sorted()
 
-  for done, first in of_a.firsts {
-    invariant every tried in of_a.firsts[..done] {
-      every b_first in of_b.firsts {
-        not ranges_fit(a, tried, of_a.spread, b, b_first, of_b.spread)
+  for done, first in of_a.firsts() {
+    invariant every tried in of_a.firsts()[..done] {
+      every b_first in of_b.firsts() {
+        not ranges_fit(a, tried, of_a.spread(), b, b_first, of_b.spread())
       }
     }
 
     end = on_ring(first, a.duration, ring)
-    prove every b_first in of_b.firsts {
-      ranges_fit(a, first, of_a.spread, b, b_first, of_b.spread)
-        == (phase_of(on_ring(b_first, of_b.spread, ring) - end, ring) <= widest_gap)
+    prove every b_first in of_b.firsts() {
+      ranges_fit(a, first, of_a.spread(), b, b_first, of_b.spread())
+        == (phase_of(on_ring(b_first, of_b.spread(), ring) - end, ring) <= widest_gap)
     } by {
-      gap_of_phases(first + a.duration, b_first + of_b.spread, ring)
+      gap_of_phases(first + a.duration, b_first + of_b.spread(), ring)
     }
 
     if gap_to_next(starts, end, ring) <= widest_gap { return true }

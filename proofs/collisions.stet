@@ -69,16 +69,16 @@ proof fn other_jobs_meet(a: Job, a_offset: Int, b: Job, b_offset: Int) {
   prove meet_at(a, a_offset, b, b_offset, tick)
 }
 
-spec fn is_in_period(choices: Choices, job: Job) -> Bool {
-  0 <= choices.spread < job.period
-    and choices.firsts.size > 0
-    and every first in choices.firsts { 0 <= first < job.period }
+spec fn is_in_period(spans: Spans, job: Job) -> Bool {
+  0 <= spans.spread() < job.period
+    and spans.firsts().size > 0
+    and every first in spans.firsts() { 0 <= first < job.period }
 }
 
-spec fn describes(choices: Choices, job: Job) -> Bool {
-  is_in_period(choices, job) and every offset in 0..job.period {
+spec fn describes(spans: Spans, job: Job) -> Bool {
+  is_in_period(spans, job) and every offset in 0..job.period {
     job.permits(offset)
-      == any first in choices.firsts { phase_of(offset - first, job.period) <= choices.spread }
+      == any first in spans.firsts() { phase_of(offset - first, job.period) <= spans.spread() }
   }
 }
 
@@ -95,32 +95,28 @@ spec fn ranges_fit(
     <= slack_of(a, b) + a_spread + b_spread
 }
 
-spec fn choices_fit(a: Job, of_a: Choices, b: Job, of_b: Choices) -> Bool {
-  any a_first in of_a.firsts {
-    any b_first in of_b.firsts { ranges_fit(a, a_first, of_a.spread, b, b_first, of_b.spread) }
+spec fn spans_fit(a: Job, of_a: Spans, b: Job, of_b: Spans) -> Bool {
+  any a_first in of_a.firsts() {
+    any b_first in of_b.firsts() {
+      ranges_fit(a, a_first, of_a.spread(), b, b_first, of_b.spread())
+    }
   }
 }
 
-proof fn clear_offsets_fit(
-  a: Job,
-  of_a: Choices,
-  a_offset: Int,
-  b: Job,
-  of_b: Choices,
-  b_offset: Int,
-) {
+proof fn clear_offsets_fit(a: Job, of_a: Spans, a_offset: Int, b: Job, of_b: Spans, b_offset: Int) {
   require describes(of_a, a), describes(of_b, b)
   require a.permits(a_offset), b.permits(b_offset), is_clear(a, a_offset, b, b_offset)
-  claim choices_fit(a, of_a, b, of_b)
+  claim spans_fit(a, of_a, b, of_b)
 
-  if of_a.firsts.first_where(first => phase_of(a_offset - first, a.period) <= of_a.spread)
+  if of_a.firsts().first_where(first => phase_of(a_offset - first, a.period) <= of_a.spread())
         is some(a_first)
-      and of_b.firsts.first_where(first => phase_of(b_offset - first, b.period) <= of_b.spread)
+      and of_b.firsts().first_where(first => phase_of(b_offset - first, b.period) <= of_b.spread())
         is some(b_first) {
     spec ring = ring_of(a, b)
     spec gap = b_offset - a_offset - a.duration
-    spec extra =
-      phase_of(a_offset - a_first, a.period) + of_b.spread - phase_of(b_offset - b_first, b.period)
+    spec extra = phase_of(a_offset - a_first, a.period)
+      + of_b.spread()
+      - phase_of(b_offset - b_first, b.period)
     periods_keep_phase(
       gap + extra,
       a,
@@ -135,25 +131,28 @@ proof fn clear_offsets_fit(
 // Moving a later and b earlier, each within its range, narrows the gap to the slack.
 proof fn fitting_ranges_separate(
   a: Job,
-  of_a: Choices,
+  of_a: Spans,
   a_first: Int,
   b: Job,
-  of_b: Choices,
+  of_b: Spans,
   b_first: Int,
 ) {
-  require describes(of_a, a), describes(of_b, b), of_a.firsts.has(a_first), of_b.firsts.has(b_first)
-  require slack_of(a, b) >= 0, ranges_fit(a, a_first, of_a.spread, b, b_first, of_b.spread)
+  require describes(of_a, a),
+    describes(of_b, b),
+    of_a.firsts().has(a_first),
+    of_b.firsts().has(b_first)
+  require slack_of(a, b) >= 0, ranges_fit(a, a_first, of_a.spread(), b, b_first, of_b.spread())
   claim are_separable(a, b)
 
   spec ring = ring_of(a, b)
-  spec gap = b_first + of_b.spread - a_first - a.duration
-  spec later = min(phase_of(gap, ring), of_a.spread)
-  spec earlier = min(phase_of(gap, ring) - later, of_b.spread)
+  spec gap = b_first + of_b.spread() - a_first - a.duration
+  spec later = min(phase_of(gap, ring), of_a.spread())
+  spec earlier = min(phase_of(gap, ring) - later, of_b.spread())
   spec a_offset = phase_of(a_first + later, a.period)
-  spec b_offset = phase_of(b_first + of_b.spread - earlier, b.period)
+  spec b_offset = phase_of(b_first + of_b.spread() - earlier, b.period)
   spec a_laps = lap_of(a_first + later, a.period)
-  spec b_laps = lap_of(b_first + of_b.spread - earlier, b.period)
-  modular.splits_one_way(b_offset - b_first, b.period, -b_laps, of_b.spread - earlier)
+  spec b_laps = lap_of(b_first + of_b.spread() - earlier, b.period)
+  modular.splits_one_way(b_offset - b_first, b.period, -b_laps, of_b.spread() - earlier)
   prove a.permits(a_offset) and b.permits(b_offset)
 
   periods_keep_phase(gap - later - earlier, a, a_laps, b, -b_laps)
@@ -168,14 +167,14 @@ proof fn fitting_ranges_separate(
   }
 }
 
-proof fn separable_jobs_fit(a: Job, of_a: Choices, b: Job, of_b: Choices) {
+proof fn separable_jobs_fit(a: Job, of_a: Spans, b: Job, of_b: Spans) {
   require describes(of_a, a), describes(of_b, b)
-  claim are_separable(a, b) == (slack_of(a, b) >= 0 and choices_fit(a, of_a, b, of_b))
+  claim are_separable(a, b) == (slack_of(a, b) >= 0 and spans_fit(a, of_a, b, of_b))
 
   prove every a_offset in 0..a.period {
     every b_offset in 0..b.period {
       if a.permits(a_offset) and b.permits(b_offset) and never_meet(a, a_offset, b, b_offset) {
-        slack_of(a, b) >= 0 and choices_fit(a, of_a, b, of_b)
+        slack_of(a, b) >= 0 and spans_fit(a, of_a, b, of_b)
       }
     }
   } by {
@@ -186,9 +185,9 @@ proof fn separable_jobs_fit(a: Job, of_a: Choices, b: Job, of_b: Choices) {
     }
   }
 
-  prove every a_first in of_a.firsts {
-    every b_first in of_b.firsts {
-      if slack_of(a, b) >= 0 and ranges_fit(a, a_first, of_a.spread, b, b_first, of_b.spread) {
+  prove every a_first in of_a.firsts() {
+    every b_first in of_b.firsts() {
+      if slack_of(a, b) >= 0 and ranges_fit(a, a_first, of_a.spread(), b, b_first, of_b.spread()) {
         are_separable(a, b)
       }
     }

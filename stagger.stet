@@ -23,6 +23,7 @@ part proofs/batches
 part proofs/changes
 part proofs/collisions
 part proofs/groups
+part proofs/loads
 part proofs/pinned
 part proofs/plans
 part specs/adding

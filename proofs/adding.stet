@@ -54,3 +54,15 @@ proof fn tick_is_within_high(
   jobs.height_is_highest_load(job, offset, tick)
   prove loads_of(placements, cycle)[phase] == combined_load(placements, tick)
 }
+
+proof fn best_extends(earlier: Int, placements: [Placement], cycle: Int, job: Job, offset: Int) {
+  require are_best_after(earlier, placements)
+  require cycle <= Int.max_value(), is_cycle_of(placements, cycle), cycle % job.period == 0
+  require 0 <= offset < job.period, ranking.is_best(loads_of(placements, cycle), job, offset)
+
+  spec grown = placements + [Placement { job, offset }]
+  claim are_best_after(earlier, grown)
+
+  best_gives_lowest_peak(placements, cycle, job, offset)
+  prove is_cycle_of(grown, cycle)
+}

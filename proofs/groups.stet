@@ -49,27 +49,6 @@ proof fn next_of_group_fits(
   fewer_jobs_are_accepted(schedule, group, at + 1)
 }
 
-proof fn has_loads_with(placements: [Placement], placed: Placement, cycle: Int, loads: [Int]) {
-  require loads.size == cycle
-  require every tick, load in loads {
-    load == loads_of(placements, cycle)[tick] + placed.job.exact_load(placed.offset, tick)
-  }
-
-  claim loads == loads_of(placements + [placed], cycle)
-}
-
-proof fn best_extends(earlier: Int, placements: [Placement], cycle: Int, job: Job, offset: Int) {
-  require are_best_after(earlier, placements)
-  require cycle <= Int.max_value(), is_cycle_of(placements, cycle), cycle % job.period == 0
-  require 0 <= offset < job.period, ranking.is_best(loads_of(placements, cycle), job, offset)
-
-  spec grown = placements + [Placement { job, offset }]
-  claim are_best_after(earlier, grown)
-
-  best_gives_lowest_peak(placements, cycle, job, offset)
-  prove is_cycle_of(grown, cycle)
-}
-
 proof fn group_fits(schedule: Schedule, grown: [Placement], group: [Job], cycle: Int) {
   require schedule.accepts_all(group), has_placed(schedule.placements, grown, group)
   require cycle >= 1, schedule.cycle() % cycle == 0, every job in group { cycle % job.period == 0 }

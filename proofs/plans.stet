@@ -2,39 +2,6 @@
 
 part of stagger
 
-proof fn profile_has_loads(schedule: Schedule) {
-  claim schedule.profile.loads == loads_of(schedule.placements, schedule.cycle())
-}
-
-proof fn has_loads_without(schedule: Schedule, at: Int, loads: [Int]) {
-  require 0 <= at < schedule.placements.size, loads.size == schedule.cycle()
-  require every tick, load in loads {
-    load
-      == schedule.profile.loads[tick]
-        - schedule.placements[at].job.exact_load(schedule.placements[at].offset, tick)
-  }
-
-  claim loads == loads_of(schedule.placements.without(at), schedule.cycle())
-}
-
-proof fn move_changes_one_job(schedule: Schedule, at: Int, to: Int) {
-  require 0 <= at < schedule.placements.size, schedule.placements[at].job.permits(to)
-
-  spec placements = schedule.placements
-  spec job = placements[at].job
-  claim screen.is_moved(
-    schedule.profile.loads,
-    job,
-    placements[at].offset,
-    to,
-    loads_of(with_move(placements, job.name, to), schedule.cycle()),
-  )
-
-  profile_has_loads(schedule)
-  spec moved = with_move(placements, job.name, to)
-  prove moved == placements.with_item_at(at, Placement { job, offset: to })
-}
-
 proof fn has_loads_after(schedule: Schedule, at: Int, to: Int, loads: [Int]) {
   require 0 <= at < schedule.placements.size, schedule.placements[at].job.permits(to)
   require screen.is_moved(

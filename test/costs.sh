@@ -1,6 +1,6 @@
 #!/bin/sh
-# Times fleets in which a few rare jobs or long lists could set the cost of all the others. Like
-# plans.sh, this builds the program as a caller would.
+# Times the calls at full size. A .stet script would get a development build, which is several times
+# slower and has no vector code, so this builds the program as a caller would.
 set -e
 folder=$(mktemp -d)
 trap 'rm -rf "$folder"' EXIT

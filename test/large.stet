@@ -1,12 +1,9 @@
 // Runs the package at full size: the longest cycle that it allows by default, many jobs, and long
 // lists of offsets. A search that took quadratic time in any of them wouldn't finish.
 import stagger { Job, Move, Schedule, default_max_cycle }
+import ./support/checks { check, least_time }
 
-fn check(holds: Bool, what: Str) {
-  if not holds { panic("expected that {what}") }
-}
-
-fn longest_cycle() {
+fn calls_cope_with_the_longest_cycle() {
   quarter = default_max_cycle / 4
   var schedule = Schedule.new()
   offsets = schedule.add_all(["a", "b", "c", "d"].map(name => Job(name, 4 * quarter, quarter)))
@@ -23,7 +20,7 @@ fn longest_cycle() {
 }
 
 // A cycle that suited both descriptions would have about 10^14 ticks.
-fn from_one_long_cycle_to_another() {
+fn update_never_holds_both_long_cycles() {
   var schedule = Schedule.new()
   _ = schedule.add(Job("a", default_max_cycle - 1, 1, offsets: :fixed(5)))
   schedule.update(Job("a", default_max_cycle, 1))
@@ -31,7 +28,7 @@ fn from_one_long_cycle_to_another() {
   check(schedule.peak().tick == 5, "the job stays where it is")
 }
 
-fn many_jobs() {
+fn calls_cope_with_many_jobs() {
   var schedule = Schedule.new()
   _ = schedule.add_all(List.filled_by(60_000, index => Job("job {index}", 60, 5)))
   peak = schedule.peak()
@@ -45,7 +42,7 @@ fn many_jobs() {
   check(schedule.peak().load == 60_000 and schedule.cycle() == 120, "a hundred are updated")
 }
 
-fn long_lists() {
+fn calls_cope_with_long_lists() {
   evens = List.filled_by(500_000, index => 2 * index)
   jobs = ["a", "b"].map(name => Job(name, 1_000_000, 499_999, offsets: :one_of(evens)))
   var schedule = Schedule.new()
@@ -58,21 +55,9 @@ fn long_lists() {
   check(stagger.unavoidable_collisions(clashing).size == 1, "no even offset fits the odd gap")
 }
 
-// The best of several tries, so that a busy machine doesn't decide it.
-fn least_time(work: fn()) -> Duration {
-  var least = 1h
-  for _ in 0..5 {
-    start = Clock.monotonic()
-    work()
-    least = min(least, Clock.monotonic() - start)
-  }
-
-  least
-}
-
 // Only the end of such a list shows that it has just one offset. Going through it at each of the
 // sort's comparisons would take about 20 passes.
-fn long_lists_of_one_offset() {
+fn ordering_reads_each_list_about_once() {
   zeros = List.filled(5_000, 0)
   pinned = List.filled_by(4_000, index => Job("{index}", 60, 5, index * 37 % 101, :one_of(zeros)))
   one_pass = least_time(() => {
@@ -93,9 +78,9 @@ fn long_lists_of_one_offset() {
 }
 
 fn main() {
-  longest_cycle()
-  from_one_long_cycle_to_another()
-  many_jobs()
-  long_lists()
-  long_lists_of_one_offset()
+  calls_cope_with_the_longest_cycle()
+  update_never_holds_both_long_cycles()
+  calls_cope_with_many_jobs()
+  calls_cope_with_long_lists()
+  ordering_reads_each_list_about_once()
 }

@@ -1,5 +1,5 @@
 import stagger { Collision, Job, unavoidable_collisions }
-import ./timing { check, in_time, time_of }
+import ../support/checks { check, in_time, time_of }
 
 const day = 86_400
 const week = 604_800
@@ -20,7 +20,7 @@ fn passes(count: Int, job: Job) -> Duration {
   sample * count / 1_000
 }
 
-pub fn long_lists_in_either_order() {
+pub fn long_lists_are_quick_in_either_order() {
   hours = office_hours()
   daily = List.filled_by(900, index => Job("d{index}", day, 600))
     + [Job("long", day, 30_000, 1, :fixed(32_000))]

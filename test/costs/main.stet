@@ -1,14 +1,17 @@
 import ./collisions
 import ./pinned
 import ./rare
+import ./weekly
 
 fn main() {
-  pinned.pinned_jobs_hold_the_peak()
-  rare.plan_with_six_moves()
-  rare.plan_with_no_moves()
-  rare.plans_for_drawn_fleets()
-  rare.batch_with_pinned_job()
-  rare.batch_steers_round_one_run()
-  rare.batches_for_drawn_fleets()
-  collisions.long_lists_in_either_order()
+  pinned.plan_stops_at_the_pinned_peak()
+  rare.rare_job_does_not_slow_a_plan()
+  rare.rare_job_does_not_slow_an_empty_plan()
+  rare.rare_job_does_not_slow_drawn_plans()
+  rare.pinned_rare_job_does_not_slow_a_batch()
+  rare.batch_still_steers_round_a_rare_run()
+  rare.rare_jobs_do_not_slow_drawn_batches()
+  weekly.planning_a_flat_fleet_keeps_pace_with_adding()
+  weekly.changing_a_piled_fleet_keeps_pace_with_adding()
+  collisions.long_lists_are_quick_in_either_order()
 }

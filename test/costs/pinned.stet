@@ -1,10 +1,10 @@
 import stagger { Job, Move, Schedule }
-import ./timing { check, in_time, time_of }
+import ../support/checks { check, in_time, time_of }
 
 const week = 604_800
 
 // Each pair could be parted in a step of its own, but that would never lower the peak.
-pub fn pinned_jobs_hold_the_peak() {
+pub fn plan_stops_at_the_pinned_peak() {
   pairs = List.filled_by(300, index => Job("j{index}", week, 600))
   pinned = [
     Job("p", week, 60, 1, :fixed(600_000)),

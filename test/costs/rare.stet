@@ -1,7 +1,7 @@
 // Fleets of frequent jobs, with a rare one that makes the cycle thousands of times as long.
 import random
 import stagger { Job, Move, Offsets, Peak, Schedule, Share }
-import ./timing { check, in_time, time_of }
+import ../support/checks { check, in_time, time_of }
 
 const ninety_days = 7_776_000
 
@@ -15,7 +15,7 @@ fn search_time() -> Duration {
 
 fn move(name: Str, from: Int, to: Int, peak: Int) -> Move { Move { name, from, to, peak } }
 
-pub fn plan_with_six_moves() {
+pub fn rare_job_does_not_slow_a_plan() {
   syncs = List.filled_by(900, index => Job("sync{index}", 900, 420))
   reports = List.filled_by(100, index => Job("report{index}", 3_600, 300, 10, :between(0, 900)))
   var schedule = Schedule.new()
@@ -35,7 +35,7 @@ pub fn plan_with_six_moves() {
   check(plan == expected, "six reports move")
 }
 
-pub fn plan_with_no_moves() {
+pub fn rare_job_does_not_slow_an_empty_plan() {
   heavy = List.filled_by(500, index => Job("a{index}", 3_600, 20, 10))
   light = List.filled_by(500, index => Job("b{index}", 600, 180))
   var schedule = Schedule.new()
@@ -63,7 +63,7 @@ fn frequent_jobs(edit rng: random.Rng, kind_count: Int) -> List<Job> {
 
 // However many jobs could move, and however many periods they have, a step goes over the long cycle
 // just a few times.
-pub fn plans_for_drawn_fleets() {
+pub fn rare_job_does_not_slow_drawn_plans() {
   var rng = random.new(1)
   limit = search_time() * 10
   for kind_count in [2, 3, 5, 10, 30, 1_000] {
@@ -78,7 +78,7 @@ fn short_jobs(count: Int) -> List<Job> {
   List.filled_by(count, index => Job("j{index}", [300, 900, 3_600][index % 3], 60))
 }
 
-pub fn batch_with_pinned_job() {
+pub fn pinned_rare_job_does_not_slow_a_batch() {
   limit = search_time() * 20
   pinned = audit(:fixed(0))
   var together = Schedule.new()
@@ -99,7 +99,7 @@ pub fn batch_with_pinned_job() {
   _ = in_time(limit, "a batch of 10,000", () => large.add_all(short_jobs(10_000) + [pinned]))
 }
 
-pub fn batch_steers_round_one_run() {
+pub fn batch_still_steers_round_a_rare_run() {
   var schedule = Schedule.new()
   pinned = Job("audit", ninety_days, 600, 5, :fixed(3_600_300))
   offsets = schedule.add_all([Job("a", 3_600, 600, 2), Job("b", 900, 300), pinned])
@@ -111,7 +111,7 @@ pub fn batch_steers_round_one_run() {
 
 // A rare job's load and offsets put it anywhere in the batch's order, or it's there already. The
 // frequent jobs may be pinned too, as they are after a restart.
-pub fn batches_for_drawn_fleets() {
+pub fn rare_jobs_do_not_slow_drawn_batches() {
   var rng = random.new(2)
   limit = search_time() * 20
   for round in 0..8 {

@@ -3,25 +3,13 @@
 // would take over ten times as long as adding them.
 import random
 import stagger { Job, Schedule }
+import ../support/checks { check, in_time, time_of }
 
 const week = 604_800
 
-fn check(holds: Bool, what: Str) {
-  if not holds { panic("expected that {what}") }
-}
-
-fn time_of<E>(work: fn() fails E) -> Duration fails E {
-  start = Clock.monotonic()
-  work()
-  Clock.monotonic() - start
-}
-
 // Returns how many moves there were.
 fn plan_and_move(edit schedule: Schedule, adding: Duration) -> Int {
-  start = Clock.monotonic()
-  plan = schedule.plan_moves(10)
-  planning = Clock.monotonic() - start
-  check(planning < adding * 5, "planning, at {planning}, is about as quick as adding, at {adding}")
+  plan = in_time(adding * 5, "a plan over a week", () => schedule.plan_moves(10))
   for move in plan {
     schedule.move(move.name, move.to)
     check(schedule.peak().load == move.peak, "moving {move.name} gives a peak of {move.peak}")
@@ -31,7 +19,7 @@ fn plan_and_move(edit schedule: Schedule, adding: Duration) -> Int {
 }
 
 // The load is nearly flat, so most jobs run at some tick of the peak, and few can do better.
-fn flat_fleet() {
+pub fn planning_a_flat_fleet_keeps_pace_with_adding() {
   periods = [60, 300, 900, 3_600, 21_600, 86_400, week]
   var rng = random.new(1), schedule = Schedule.new()
   jobs = List.filled_by(1_000, index => {
@@ -44,7 +32,7 @@ fn flat_fleet() {
 }
 
 // Every job is weekly and starts at 0, and each is a better one to move than those before it.
-fn piled_fleet() {
+pub fn changing_a_piled_fleet_keeps_pace_with_adding() {
   jobs = List.filled_by(1_000, index => Job("job {index}", week, 600, load: 1 + index))
   var schedule = Schedule.new()
   adding = time_of(() => {
@@ -64,9 +52,4 @@ fn piled_fleet() {
   })
 
   check(updating < adding * 2, "updating, at {updating}, is about as quick as adding, at {adding}")
-}
-
-fn main() {
-  flat_fleet()
-  piled_fleet()
 }

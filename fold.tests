@@ -1,25 +1,4 @@
-type Small = Int where 0 <= it <= 11
-type Weight = Int where 0 <= it <= 3
-data Drawn { period: Small, duration: Small, load: Weight, offset: Small }
-type Fleet = List<Drawn> where it.size <= 4
-
-const periods = [1, 2, 3, 4, 6, 12]
-
-fn Drawn.placed(self) -> (Job, Int) {
-  period = periods[@period / 2]
-  (Job("job", period, @duration + 1, @load), @offset % period)
-}
-
-fn profile_of(fleet: [Drawn]) -> Profile {
-  var whole = Profile.new()
-  whole.stretch_to(12)
-  for drawn in fleet {
-    (job, offset) = drawn.placed()
-    whole.add(job, offset)
-  }
-
-  whole
-}
+import ./fleets { Drawn, Fleet, periods, profile_of }
 
 fn Fold.parts(self) -> (List<Load>, List<u32>, List<i128>, u32) { (@highs, @ticks, @totals, @laps) }
 

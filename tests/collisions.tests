@@ -1,21 +1,6 @@
-import stagger { Collision, Job, Offsets, Peak, Refusal, Schedule, Share, unavoidable_collisions }
-import ./plain { DrawnJobs, highest, named, permitted, with_runs }
-
-// Tries every pair of offsets, over a time in which both jobs repeat.
-fn always_meet(a: Job, b: Job) -> Bool {
-  one_a = Job("a", a.period, a.duration)
-  one_b = Job("b", b.period, b.duration)
-  var cycle = a.period
-  while cycle % b.period != 0 { cycle += a.period }
-  idle = List.filled(cycle, 0)
-  permitted(a).all(a_offset => {
-    a_runs = with_runs(idle, one_a, a_offset)
-    permitted(b).all(b_offset => {
-      b_runs = with_runs(idle, one_b, b_offset)
-      any tick in 0..idle.size { a_runs[tick] > 0 and b_runs[tick] > 0 }
-    })
-  })
-}
+import stagger { Collision, Job, Peak, Refusal, Schedule, Share, unavoidable_collisions }
+import ./drawn { DrawnJobs, named }
+import ./plain { always_meet }
 
 test "each colliding pair is listed once, with its shared factor" {
   jobs = [Job("a", 30, 5), Job("b", 20, 6), Job("c", 60, 1), Job("d", 9, 1)]

@@ -1,7 +1,8 @@
 // What the calls ask of the heap. Unlike their time, it's the same on every run.
 import sim
 import stagger { Job, Offsets, Refusal, Schedule, UpdateRefusal }
-import ./plain { DrawnJobs, horizon, named, permitted, rewritten }
+import ./drawn { DrawnJobs, named, rewritten }
+import ./plain { horizon, is_pinned }
 
 test "a small batch doesn't pay for the jobs that are already placed" {
   var schedule = Schedule.new()
@@ -130,8 +131,7 @@ test "only a job that isn't pinned pays for a search, however its offsets are wr
         if in_batch { _ = grown.add_all([job]) } else { _ = grown.add(job) }
       })
 
-      is_pinned = Set.of(permitted(job)).size == 1
-      for_search = if is_pinned { 0 } else { bytes_per_tick_searched * job.period }
+      for_search = if is_pinned(job) { 0 } else { bytes_per_tick_searched * job.period }
 
       // The job is copied into the batch, and from there into the schedule.
       expect bytes <= bytes_per_job + 2 * list_bytes(job) + for_search

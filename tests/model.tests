@@ -1,6 +1,11 @@
+// Compares the package with the plain model, on drawn jobs.
 import sim
-import stagger { ChangeRefusal, Job, Move, Placement, Refusal, Schedule, Share, UpdateRefusal }
-import ./plain { DrawnJobs, Pick, highest, horizon, idle, named, permitted, rewritten, with_runs }
+import stagger { ChangeRefusal, Job, Placement, Refusal, Schedule, Share, UpdateRefusal }
+import ./drawn { DrawnJobs, Pick, lumpy, named, renamed, rewritten }
+import ./plain {
+  cycle_of, highest, horizon, idle, in_placing_order, is_pinned, loads_met, loads_of,
+  offset_if_added, permitted, plain_plan, with_runs,
+}
 
 test "each job gets a permitted offset with the lowest peak, and no other moves" (
   drawn: DrawnJobs,
@@ -19,19 +24,6 @@ test "each job gets a permitted offset with the lowest peak, and no other moves"
     expect schedule.placements.map(placed => placed.offset) == offsets
     for earlier, kept in offsets { expect schedule.offset_of(jobs[earlier].name) == kept }
   }
-}
-
-// The highest and the total of the loads that a job's runs meet. If its runs overlap, just the
-// ticks with the most of them count.
-fn loads_met(loads: [Int], job: Job, offset: Int) -> (Int, Int) {
-  runs = with_runs(idle(), Job(job.name, job.period, job.duration), offset)
-  most = highest(runs)
-  var met = List<Int>()
-  for tick, load in loads {
-    if runs[tick] == most { met.push(load) }
-  }
-
-  (highest(met), met.sum())
 }
 
 test "each job meets the lowest load, then the least in total, and then starts earliest" (
@@ -92,16 +84,7 @@ test "a batch is placed in order of demand, however it's listed, and moves no ea
   var one_by_one = copy schedule, reversed = copy schedule
 
   batch = named(later, "later")
-  in_order = batch.sorted_by(
-    job => (
-      Set.of(permitted(job)).size > 1,
-      -highest(with_runs(idle(), job, 0)),
-      -job.duration * (horizon / job.period),
-      job.name[..],
-    )
-  )
-
-  for job in in_order { _ = one_by_one.add(job) }
+  for job in in_placing_order(batch) { _ = one_by_one.add(job) }
   offsets = schedule.add_all(batch)
   expect schedule.placements == one_by_one.placements
   for index, job in batch { expect one_by_one.offset_of(job.name) == offsets[index] }
@@ -149,28 +132,6 @@ test "a schedule comes back from its saved offsets" (drawn: DrawnJobs) {
   }))
 
   for tick in 0..horizon { expect restored.load_at(tick) == schedule.load_at(tick) }
-}
-
-fn loads_of(placements: [Placement]) -> List<Int> {
-  var loads = idle()
-  for placed in placements { loads = with_runs(loads, placed.job, placed.offset) }
-  loads
-}
-
-fn offset_if_added(placements: [Placement], job: Job) -> Int {
-  loads = loads_of(placements)
-  permitted(job).min_by(offset => (loads_met(loads, job, offset), offset))
-    else panic("no offset is permitted")
-}
-
-fn cycle_of(placements: [Placement]) -> Int {
-  cycles = List.filled_by(horizon, index => index + 1)
-  cycles.first_where(cycle => placements.all(placed => cycle % placed.job.period == 0))
-    else panic("every period divides the horizon")
-}
-
-fn renamed(job: Job, name: Str) -> Job {
-  Job(name, job.period, job.duration, job.load, job.offsets)
 }
 
 // The first pick chooses a job. A move's second chooses an offset, and an update's chooses the job
@@ -271,58 +232,6 @@ test "an update is refused just when the cycle of the jobs as they would be is o
   }
 }
 
-// The peak, and how many ticks have it.
-fn score_of(placements: [Placement]) -> (Int, Int) {
-  loads = loads_of(placements)
-  peak = highest(loads)
-  (peak, loads.count(load => load == peak))
-}
-
-data Attempt { score: (Int, Int), move: Move, placements: List<Placement> }
-
-fn attempt(placements: [Placement], at: Int) -> Attempt {
-  var moved = copy placements
-  placed = moved.remove(at)
-  to = offset_if_added(moved, placed.job)
-  moved.insert(at, Placement { job: placed.job, offset: to })
-  score = score_of(moved)
-  move = Move { name: placed.job.name, from: placed.offset, to, peak: score.0 }
-  Attempt { score, move, placements: moved }
-}
-
-// This follows the four steps in README.md, and tries every job at every step.
-fn plain_plan(start: [Placement], max_moves: Int) -> List<Move> {
-  var placements = copy start, moves = List<Move>()
-  while moves.size < max_moves {
-    attempts = List.filled_by(placements.size, at => attempt(placements, at))
-    best = attempts.min_by(one => (one.score, one.move.name[..])) else break
-    if best.score >= score_of(placements) { break }
-    moves.push(best.move)
-    placements = best.placements
-  }
-
-  while moves.last() is some(last) {
-    before = moves.get(moves.size - 2)?.peak else score_of(start).0
-    if last.peak < before { break }
-    moves.pop()
-  }
-
-  moves
-}
-
-// The jobs go in against the order of their names. Each is then moved to one of its first `spread`
-// permitted offsets, so a small spread piles them up.
-fn lumpy(jobs: [Job], spread: Int) -> Schedule {
-  var schedule = Schedule.new()
-  for index, job in reverse jobs {
-    _ = schedule.add(job)
-    offsets = permitted(job)
-    schedule.move(job.name, offsets[index * 37 % spread % offsets.size])
-  }
-
-  schedule
-}
-
 type MoveLimit = Int where -1 <= it <= 6
 
 test "a plan is what trying every job at every step gives" (
@@ -381,7 +290,7 @@ test "a plan takes no more steps once the pinned jobs reach the peak by themselv
 
   plan = schedule.plan_moves(Int.max_value())
   expect plan == plain_plan(schedule.placements, Int.max_value())
-  pinned = schedule.placements.filter(placed => Set.of(permitted(placed.job)).size == 1)
+  pinned = schedule.placements.filter(placed => is_pinned(placed.job))
   if highest(loads_of(pinned)) == (plan.last()?.peak else schedule.peak().load) {
     unlimited = sim.bytes_allocated(() => { _ = schedule.plan_moves(Int.max_value()) })
     expect unlimited == sim.bytes_allocated(() => { _ = schedule.plan_moves(plan.size + 1) })

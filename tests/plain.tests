@@ -1,56 +1,9 @@
-// Jobs to draw, and a plain model that plays their runs out tick by tick. It only uses the
-// package to turn a drawn job into a real one.
-import stagger { Job, Offsets }
+// A plain, slow model of the package, which plays every run out tick by tick. It uses the package's
+// types, but none of its working, so that one slip can't change both.
+import stagger { Job, Move, Placement }
 
-// Every drawn period divides this.
+// The model looks at this many ticks, so every drawn period divides it.
 pub const horizon = 360
-
-pub type Weight = Int where 0 <= it <= 5
-pub type Pick = Int where 0 <= it < horizon
-pub type Choice = anywhere | between(Pick, Pick) | one_of(Pick, Pick, Pick) | fixed(Pick)
-
-// These jobs are nearly always running, and their runs often outlast their periods.
-pub type Period = Int where 1 <= it <= 6
-pub type Length = Int where 1 <= it <= 8
-pub data Busy { period: Period, duration: Length, load: Weight, choice: Choice }
-
-// These are more like real jobs. Their runs are short, and their periods share large factors.
-const long_periods = [60, 120, 30, 90, 24, 45, 20, 36, 40, 72, 180, 360]
-pub type PeriodIndex = Int where 0 <= it < long_periods.size
-pub type Percent = Int where 0 <= it <= 25
-pub data Sparse { period: PeriodIndex, percent_running: Percent, load: Weight, choice: Choice }
-
-pub type BusyJobs = List<Busy> where it.size <= 8
-pub type SparseJobs = List<Sparse> where it.size <= 8
-pub data DrawnJobs { busy: BusyJobs, sparse: SparseJobs }
-
-// A test that calls this runs on the busy jobs, on the sparse ones, and on both together.
-pub fn named(drawn: DrawnJobs, prefix: Str) -> List<Job> {
-  busy = List.filled_by(drawn.busy.size, index => drawn.busy[index].job("{prefix} busy {index}"))
-  sparse = List.filled_by(drawn.sparse.size, index => {
-    drawn.sparse[index].job("{prefix} sparse {index}")
-  })
-
-  each(busy, sparse, sparse + busy)
-}
-
-fn Busy.job(self, name: Str) -> Job {
-  Job(name, @period, @duration, @load, @choice.within(@period))
-}
-
-fn Sparse.job(self, name: Str) -> Job {
-  period = long_periods[@period]
-  Job(name, period, 1 + period * @percent_running / 100, @load, @choice.within(period))
-}
-
-fn Choice.within(self, period: Int) -> Offsets {
-  match self {
-    :anywhere => :anywhere
-    :between(first, last) => :between(first % period, last % period)
-    :one_of(a, b, c) => :one_of([a % period, b % period, c % period])
-    :fixed(offset) => :fixed(offset % period)
-  }
-}
 
 pub fn permitted(job: Job) -> List<Int> {
   match job.offsets {
@@ -69,23 +22,7 @@ pub fn permitted(job: Job) -> List<Int> {
   }
 }
 
-// The job with the same permitted offsets, as a list with repeats or else in a form that suits
-// them.
-pub fn rewritten(job: Job, as_list: Bool) -> Job {
-  listed = permitted(job)
-  count = Set.of(listed).size
-  offsets: Offsets = if as_list {
-    :one_of(listed.reversed() + listed)
-  } else if count == 1 {
-    :fixed(listed[0])
-  } else if count == job.period {
-    :between(1, 0)
-  } else {
-    :one_of(listed.sorted())
-  }
-
-  Job(job.name, job.period, job.duration, job.load, offsets)
-}
+pub fn is_pinned(job: Job) -> Bool { Set.of(permitted(job)).size == 1 }
 
 // Returns these loads with the job's runs added. The job started long before tick 0.
 pub fn with_runs(take loads: List<Int>, job: Job, offset: Int) -> List<Int> {
@@ -101,3 +38,100 @@ pub fn with_runs(take loads: List<Int>, job: Job, offset: Int) -> List<Int> {
 pub fn idle() -> List<Int> { List.filled(horizon, 0) }
 
 pub fn highest(loads: [Int]) -> Int { loads.max() else panic("there are no ticks") }
+
+pub fn loads_of(placements: [Placement]) -> List<Int> {
+  var loads = idle()
+  for placed in placements { loads = with_runs(loads, placed.job, placed.offset) }
+  loads
+}
+
+pub fn cycle_of(placements: [Placement]) -> Int {
+  cycles = List.filled_by(horizon, index => index + 1)
+  cycles.first_where(cycle => placements.all(placed => cycle % placed.job.period == 0))
+    else panic("every period divides the horizon")
+}
+
+// The highest and the total of the loads that a job's runs meet. If its runs overlap, just the
+// ticks with the most of them count.
+pub fn loads_met(loads: [Int], job: Job, offset: Int) -> (Int, Int) {
+  runs = with_runs(idle(), Job(job.name, job.period, job.duration), offset)
+  most = highest(runs)
+  var met = List<Int>()
+  for tick, load in loads {
+    if runs[tick] == most { met.push(load) }
+  }
+
+  (highest(met), met.sum())
+}
+
+pub fn offset_if_added(placements: [Placement], job: Job) -> Int {
+  loads = loads_of(placements)
+  permitted(job).min_by(offset => (loads_met(loads, job, offset), offset))
+    else panic("no offset is permitted")
+}
+
+pub fn in_placing_order(batch: [Job]) -> List<Job> {
+  batch.sorted_by(
+    job => (
+      not is_pinned(job),
+      -highest(with_runs(idle(), job, 0)),
+      -job.duration * (horizon / job.period),
+      job.name[..],
+    )
+  )
+}
+
+// The peak, and how many ticks have it.
+fn score_of(placements: [Placement]) -> (Int, Int) {
+  loads = loads_of(placements)
+  peak = highest(loads)
+  (peak, loads.count(load => load == peak))
+}
+
+data Attempt { score: (Int, Int), move: Move, placements: List<Placement> }
+
+fn attempt(placements: [Placement], at: Int) -> Attempt {
+  var moved = copy placements
+  placed = moved.remove(at)
+  to = offset_if_added(moved, placed.job)
+  moved.insert(at, Placement { job: placed.job, offset: to })
+  score = score_of(moved)
+  move = Move { name: placed.job.name, from: placed.offset, to, peak: score.0 }
+  Attempt { score, move, placements: moved }
+}
+
+// This follows the four steps in README.md, and tries every job at every step.
+pub fn plain_plan(start: [Placement], max_moves: Int) -> List<Move> {
+  var placements = copy start, moves = List<Move>()
+  while moves.size < max_moves {
+    attempts = List.filled_by(placements.size, at => attempt(placements, at))
+    best = attempts.min_by(one => (one.score, one.move.name[..])) else break
+    if best.score >= score_of(placements) { break }
+    moves.push(best.move)
+    placements = best.placements
+  }
+
+  while moves.last() is some(last) {
+    before = moves.get(moves.size - 2)?.peak else score_of(start).0
+    if last.peak < before { break }
+    moves.pop()
+  }
+
+  moves
+}
+
+// Tries every pair of offsets, over a time in which both jobs repeat.
+pub fn always_meet(a: Job, b: Job) -> Bool {
+  one_a = Job("a", a.period, a.duration)
+  one_b = Job("b", b.period, b.duration)
+  var cycle = a.period
+  while cycle % b.period != 0 { cycle += a.period }
+  quiet = List.filled(cycle, 0)
+  permitted(a).all(a_offset => {
+    a_runs = with_runs(quiet, one_a, a_offset)
+    permitted(b).all(b_offset => {
+      b_runs = with_runs(quiet, one_b, b_offset)
+      any tick in 0..quiet.size { a_runs[tick] > 0 and b_runs[tick] > 0 }
+    })
+  })
+}

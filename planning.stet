@@ -110,13 +110,16 @@ fn Schedule.fold_onto(self, period: Ticks, frequent: Fold) -> Fold {
 fn Schedule.challenge(self, lead: Lead, at: Int, edit fold: Fold) -> Lead? {
   require 0 <= at < @placements.size, @placements[at].job.load > 0
   require fold.period() == @placements[at].job.period
-  proved require fold.loads == @profile.loads, is_lead(@placements, @profile.loads.size, lead)
+  require lead.score.peak >= 0, lead.score.ticks <= @cycle()
+  proved require fold.loads == @profile.loads
   claim fold.loads == @profile.loads
   claim if result is some(better) {
-    is_lead(@placements, @cycle(), better)
+    score = (better.score.peak, better.score.ticks)
+    better.move is some(move)
+      and is_own_move(@placements, @cycle(), move)
+      and score == score_after(@placements, @cycle(), move.name, move.to)
+      and takes_lead(score, move.name, lead)
       and stays_behind(@placements, @cycle(), at, better)
-      and better.move is some(move)
-      and takes_lead((better.score.peak, better.score.ticks), move.name, lead)
   } else {
     stays_behind(@placements, @cycle(), at, lead)
   }

@@ -69,10 +69,12 @@ proof fn other_jobs_meet(a: Job, a_offset: Int, b: Job, b_offset: Int) {
   prove meet_at(a, a_offset, b, b_offset, tick)
 }
 
+// A `proved require` names this, so it calls no ordinary function. job.stet says why.
 spec fn is_in_period(spans: Spans, job: Job) -> Bool {
-  0 <= spans.spread() < job.period
-    and spans.firsts().size > 0
-    and every first in spans.firsts() { 0 <= first < job.period }
+  match spans {
+    :single(first, spread) => 0 <= first[0] < job.period and 0 <= spread < job.period
+    :listed(firsts) => firsts.size > 0 and every first in firsts { 0 <= first < job.period }
+  }
 }
 
 spec fn describes(spans: Spans, job: Job) -> Bool {

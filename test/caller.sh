@@ -1,6 +1,7 @@
 #!/bin/sh
 # A program that must never panic or hang can add this package and make every call. A guard can be
-# proved here and still stop such a program, so this tries it from the caller's side.
+# proved here and still stop such a program, so this tries it from the caller's side. It also
+# runs README.md's first example there.
 set -e
 package=$PWD
 caller=$(mktemp -d)
@@ -10,6 +11,16 @@ stet new . tool empty
 stet add "$package" local/stagger >added.txt 2>&1
 cat added.txt
 if grep -q 'could panic' added.txt; then exit 1; fi
+
+# Prints README.md's first block in this language.
+first_block() {
+  awk -v start='```'"$1" 'inside && $0 == "```" { exit } inside; $0 == start { inside = 1 }' \
+    "$package/README.md"
+}
+
+first_block stet >src/main.stet
+stet run >printed.txt
+first_block text | diff - printed.txt
 
 cat >src/main.stet <<'END'
 must not panic

@@ -47,7 +47,6 @@ pub fn Schedule.remove(edit self, name: Str) fails ChangeRefusal {
   at = @positions.get(name) else fail ChangeRefusal { name, reason: :unknown_name }
   proof profile_includes_job(self, at)
   spec before = @placements
-  prove repeat_after(before, @profile.cycle())
   take_load_out(edit @profile, @placements, at, cycle_without(@placements, at, @profile.cycle()))
   @placements.remove(at)
   prove @placements == before.without(at)

@@ -34,12 +34,6 @@ internal proof fn whole_cycles_keep_phase(tick: Int, shift: Int, cycle: Int, per
   whole_laps_keep_phase(phase_of(tick, cycle) - shift, laps, period)
 }
 
-internal proof fn phase_steps(tick: Int, period: Int) {
-  require period >= 1
-  claim phase_of(tick + 1, period)
-    == if phase_of(tick, period) + 1 == period { 0 } else { phase_of(tick, period) + 1 }
-}
-
 // Euclid's algorithm, which also finds the multiples of two numbers that add up to their greatest
 // common factor.
 internal spec data Bezout { factor: Int, x: Int, y: Int }

@@ -17,10 +17,7 @@ pub fn Schedule.plan_moves(self, max_moves: Int) -> List<Move> {
   spec start = peak_of(@placements, cycle)
 
   // This saves going over the whole cycle for the pinned peak and the trial's copy.
-  if max_moves <= 0 {
-    proof no_steps_are_a_plan(@placements, cycle, max_moves)
-    return []
-  }
+  if max_moves <= 0 { return [] }
 
   // Once the peak is down to this, any more steps would only be dropped.
   lowest = @pinned_peak()
@@ -124,7 +121,6 @@ fn Schedule.challenge(self, lead: Lead, at: Int, edit fold: Fold) -> Lead? {
     stays_behind(@placements, @cycle(), at, lead)
   }
 
-  proof profile_has_loads(self)
   Placement { job, offset: from } = @placements[at]
   goal = lead.goal_for(job.name)
   if not screen.could_reach(fold, job, from, goal) {

@@ -51,7 +51,6 @@ internal fn LoadWalk.next(edit self) -> Load {
   claim @is_at(old @job, old @offset, old @tick.value + 1)
 
   proof load_is_steady_plus_burst(@job, @offset, @tick.value)
-  proof modular.phase_steps(@tick.value - @offset, @period)
   load = if @since_start < @burst_length { @during_bursts } else { @between_bursts }
   @since_start = next_phase(@since_start, @period)
   @tick = proof_only(Count { value: @tick.value + 1 })

@@ -141,7 +141,6 @@ proof fn raised_fold(fold: Fold, job: Job, offset: Int, is_adding: Bool, raised:
   } by {
     modular.whole_cycles_keep_phase(tick, offset, period, job.period)
     load_is_steady_plus_burst(job, offset, tick)
-    load_is_steady_plus_burst(job, offset, phase_of(tick, period))
   }
 }
 

@@ -55,7 +55,6 @@ proof fn placements_decide_profile(one: Schedule, other: Schedule) {
 
     // The periods are the same, so each cycle divides the other.
     prove one.cycle() % other.cycle() == 0 and other.cycle() % one.cycle() == 0
-    prove one.cycle() == other.cycle()
   }
 }
 

@@ -139,11 +139,3 @@ internal proof fn next_move_is_sound(placements: [Placement], cycle: Int, move: 
   claim move.peak == peak_of(with_move(placements, move.name, move.to), cycle)
   claim move.peak <= peak_of(placements, cycle)
 }
-
-proof fn no_steps_are_a_plan(start: [Placement], cycle: Int, max_moves: Int) {
-  require max_moves <= 0
-  claim is_plan(start, cycle, max_moves, [])
-
-  spec steps = Steps { moves: [] }
-  prove are_all_steps(start, cycle, max_moves, steps.moves)
-}

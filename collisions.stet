@@ -82,7 +82,8 @@ fn shared_factor(a: Job, b: Job) -> Int { a.period.gcd(b.period) }
 fn can_stay_apart(a: Job, b: Job) -> Bool {
   claim result == are_separable(a, b)
 
-  if i128(a.duration) + b.duration > shared_factor(a, b) {
+  ring = shared_factor(a, b)
+  if i128(a.duration) + b.duration > ring {
     proof long_runs_meet(a, b)
     return false
   }
@@ -94,29 +95,30 @@ fn can_stay_apart(a: Job, b: Job) -> Bool {
   proof separable_jobs_fit(a, of_a, b, of_b)
   proof separable_jobs_fit(b, of_b, a, of_a)
   if of_a.firsts().size >= of_b.firsts().size {
-    fits_with_shorter(a, of_a, b, of_b)
+    fits_with_shorter(a, of_a, b, of_b, ring)
   } else {
-    fits_with_shorter(b, of_b, a, of_a)
+    fits_with_shorter(b, of_b, a, of_a, ring)
   }
 }
 
 // Only b's list is sorted, so it should be the shorter. Most pairs are settled by b's first offset,
-// and need no sort at all.
-fn fits_with_shorter(a: Job, of_a: Spans, b: Job, of_b: Spans) -> Bool {
+// and need no sort at all. The ring is passed on, to save finding it again with the jobs swapped.
+fn fits_with_shorter(a: Job, of_a: Spans, b: Job, of_b: Spans, ring: Ticks) -> Bool {
+  require ring == shared_factor(a, b) or ring == shared_factor(b, a)
   proved require is_in_period(of_a, a), is_in_period(of_b, b)
   claim result == spans_fit(a, of_a, b, of_b)
 
   b_first = Spans.single([of_b.firsts()[0]], of_b.spread())
-  has_fit(a, of_a, b, b_first) or (of_b.firsts().size > 1 and has_fit(a, of_a, b, of_b))
+  has_fit(a, of_a, b, b_first, ring) or (of_b.firsts().size > 1 and has_fit(a, of_a, b, of_b, ring))
 }
 
-fn has_fit(a: Job, of_a: Spans, b: Job, of_b: Spans) -> Bool {
+fn has_fit(a: Job, of_a: Spans, b: Job, of_b: Spans, ring: Ticks) -> Bool {
+  require ring == shared_factor(a, b) or ring == shared_factor(b, a)
   proved require is_in_period(of_a, a), is_in_period(of_b, b)
   claim result == spans_fit(a, of_a, b, of_b)
 
   // b has to start at most `slack` ticks after a ends. Measuring from a's earliest end to b's
   // latest start, each job's spread allows that much more. These sums may not fit in an Int.
-  ring = shared_factor(a, b)
   slack = i128(ring) - a.duration - b.duration
   widest_gap = slack + of_a.spread() + of_b.spread()
   starts = of_b.firsts().map(first => on_ring(first, of_b.spread(), ring)).sorted()

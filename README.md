@@ -149,7 +149,7 @@ What a call costs depends mostly on the length of the cycle, so use the longest 
 
 ### What's slow, and what to do about it
 - **Adding a job takes time in proportion to the cycle.** A thousand jobs over a week take 5 to 10 seconds, or 10 to 30 if they're all weekly. Added one at a time after the rare job, the 10,000 jobs above would take about ten minutes. So use `add_all`, or add the rare jobs last. A batch only gains where jobs that come together in its order have a cycle of their own that's at most an eighth of the schedule's.
-- **Moves, removals and updates go over the whole cycle too.** A move takes at most about as long as an addition, a removal also goes through the other jobs, and an update takes at most about as long as a removal and an addition. So move your frequent jobs before you add any rare ones.
+- **Moves, removals and updates go over the whole cycle too.** A move takes at most about as long as adding a job that isn't pinned. A removal also goes through the other jobs, and an update takes at most about as long as a removal and such an addition. So move your frequent jobs before you add any rare ones.
 - **Each step of a plan looks at every job that could move.** For a thousand jobs over a week, ten steps usually take about 5 seconds, or 10 to 30 if they're all weekly. At worst, each step takes about twice as long as adding the jobs to that cycle one at a time. So ask for a few moves at a time.
 - **A plan can spend a long time on steps that it then drops.** If the peak is stuck for any reason but pinned jobs, only your limit or step 3 ends the plan, and a high limit can mean minutes for an empty one. So start with a low limit.
 - **Finding collisions looks at every pair of jobs, and may go through their `:one_of` lists for each.** A thousand jobs that each list 3,000 offsets take about 90 seconds if they all collide. So write a range as `:between`, and not as a list.
@@ -221,7 +221,8 @@ Run these commands in this folder.
 | `stet test` | Runs the tests in the .tests files, in a few seconds. |
 | `stet test --scripts` | Also runs the scripts in test/, which take a few minutes. |
 | `stet prove` | Proves the claims. Commit anything that it saves in proofs/found/. |
-| `sh .ci/run` | Runs the full proofs, tests and scripts that a change has to pass. |
+
+A change has to pass `stet prove --thorough`, and then `stet test --thorough --scripts`.
 
 There are three kinds of test. A .tests file in this folder can see the package's private code. Those in **tests/** use the package as a caller does, and include the model, which is tests/plain.tests. **test/** has scripts that build and run whole programs, to check large inputs, times and use from another project.
 
